@@ -1,0 +1,58 @@
+// Notices as they travel between relays, and what it means for one copy to be fuller than another.
+
+// What a relay has to do with a field that it doesn't understand.
+pub table Kind | word: Str {
+  essential    | "essential"
+  pass_along   | "pass-along"
+  one_hop      | "one-hop"
+}
+
+// The kind travels with the field, since an old relay can't look it up in a later standard.
+pub data Field { name: Text, kind: Kind, value: List<u8> }
+
+// One form of a notice. Copies that took different routes may have different fields.
+pub data NoticeCopy { notice: Text, fields: List<Field> }
+
+// Whether whoever has this copy has no use for the other. More fields aren't enough for that, since
+// an extra essential field may stop this copy where the other would get through.
+pub fn NoticeCopy.covers(self, other: NoticeCopy) -> Bool {
+  claim if result {
+    every field in other.fields { @fields.has(field) }
+  }
+
+  @notice == other.notice
+    and other.fields.all(field => @fields.has(field))
+    and @fields.all(field => field.kind != :essential or other.fields.has(field))
+}
+
+// The fullest copies of each notice that someone has. Duplicates are told by their contents and not
+// by the notice's name, or a stripped copy would shut out a fuller one.
+pub type Shelf { by_notice: Map<Text, List<NoticeCopy>> = Map() }
+
+pub fn Shelf.new() -> Shelf { Shelf {} }
+
+pub fn Shelf.notices(self) -> List<Text> { @by_notice.keys() }
+
+pub fn Shelf.copies(self, notice: Str) -> [NoticeCopy] {
+  if @by_notice.get(notice) is some(copies) { copies } else { [] }
+}
+
+pub fn Shelf.covers(self, wanted: NoticeCopy) -> Bool {
+  @copies(wanted.notice).any(held => held.covers(wanted))
+}
+
+// Returns whether the copy was news. It then takes the place of those that it covers.
+pub fn Shelf.add(edit self, arrived: NoticeCopy) -> ignorable Bool {
+  claim result == not (old self).covers(arrived)
+
+  // Nothing is forgotten, and nothing else is taken to have arrived.
+  claim every other: NoticeCopy {
+    @covers(other) == ((old self).covers(other) or arrived.covers(other))
+  }
+
+  if @covers(arrived) { return false }
+  edit copies = @by_notice.get_or_insert(arrived.notice, [])
+  copies.retain(held => not arrived.covers(held))
+  copies.push(arrived)
+  true
+}

@@ -1,0 +1,32 @@
+import ./samples { essential, flood, one_hop, pass_along }
+
+test "a fuller copy covers a stripped one, and not the reverse" {
+  stripped = flood([essential("text")])
+  fuller = flood([one_hop("battery"), essential("text")])
+  expect fuller.covers(stripped) and fuller.covers(fuller)
+  expect not stripped.covers(fuller)
+}
+
+test "a copy doesn't cover one that can go where it can't" {
+  expect not flood([essential("text"), essential("area")]).covers(flood([essential("text")]))
+}
+
+test "a copy doesn't cover another value or another notice" {
+  expect not flood([pass_along("map", "a")]).covers(flood([pass_along("map", "b")]))
+  expect not flood([]).covers(NoticeCopy { notice: "fire", fields: [] })
+}
+
+test "a shelf keeps just the fullest copies" {
+  left = flood([one_hop("left")])
+  right = flood([one_hop("right")])
+  both = flood([one_hop("left"), one_hop("right")])
+  var shelf = Shelf.new()
+  expect shelf.add(left) and shelf.add(right)
+  expect not shelf.add(left)
+  expect shelf.copies("flood") == [left, right]
+
+  expect shelf.add(both)
+  expect not shelf.add(right)
+  expect shelf.copies("flood") == [both]
+  expect shelf.copies("fire").is_empty() and shelf.notices() == ["flood"]
+}

@@ -1,0 +1,11 @@
+// Short ways for tests to write fields and copies.
+import ./notices { Field, NoticeCopy }
+
+pub fn essential(name: Str, value: [u8] = "") -> Field { Field { name, kind: :essential, value } }
+
+pub fn pass_along(name: Str, value: [u8] = "") -> Field { Field { name, kind: :pass_along, value } }
+
+pub fn one_hop(name: Str, value: [u8] = "") -> Field { Field { name, kind: :one_hop, value } }
+
+// A copy of the notice called "flood".
+pub fn flood(fields: [Field]) -> NoticeCopy { NoticeCopy { notice: "flood", fields } }
