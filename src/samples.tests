@@ -9,3 +9,6 @@ pub fn one_hop(name: Str, value: [u8] = "") -> Field { Field { name, kind: :one_
 
 // A copy of the notice called "flood".
 pub fn flood(fields: [Field]) -> NoticeCopy { NoticeCopy { notice: "flood", fields } }
+
+// The set of these words, as in `names("text area")`.
+pub fn names(words: Str) -> Set<Text> { Set.of(words.words().map(word => copy word)) }
