@@ -8,7 +8,12 @@ pub table Kind | word: Str {
 }
 
 // The kind travels with the field, since an old relay can't look it up in a later standard.
-pub data Field { name: Text, kind: Kind, value: List<u8> }
+pub data Field { name: Text, kind: Kind, value: List<u8>, translated_from: Text? = none }
+
+// The name of the field that the author wrote, however often it has been translated since.
+pub fn Field.original_name(self) -> Str {
+  if @translated_from is some(name) { name } else { @name }
+}
 
 // One form of a notice. Copies that took different routes may have different fields.
 pub data NoticeCopy { notice: Text, fields: List<Field> }

@@ -12,3 +12,5 @@ pub fn flood(fields: [Field]) -> NoticeCopy { NoticeCopy { notice: "flood", fiel
 
 // The set of these words, as in `names("text area")`.
 pub fn names(words: Str) -> Set<Text> { Set.of(words.words().map(word => copy word)) }
+
+pub fn translated(field: Field, from: Str) -> Field { Field { ..field, translated_from: from } }
