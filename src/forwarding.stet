@@ -1,11 +1,13 @@
-// What a relay sends to one neighbor: which fields it preserves, which it drops, and when the
+// What a relay sends to one neighbor: which fields it preserves, drops or translates, and when the
 // notice has to go around that neighbor.
 import ./notices { Field, NoticeCopy }
+import ./translation { Rule, is_translation, translate }
 
 // What one version of the relay can do. The sets hold the names of fields.
 pub data Abilities {
   understood: Set<Text>,
   renewed: Set<Text> = Set(),  // the one-hop fields that it sends one hop more
+  rules: List<Rule> = [],
 }
 
 // A relay that's about to send a notice, and what it knows of the neighbor.
@@ -32,33 +34,94 @@ pub fn can_act_on(held: NoticeCopy, understood: Set<Text>) -> Bool {
   not held.fields.any(field => stops(field, understood))
 }
 
-// Whether a field is sent on, or has come as far as it's meant to.
+// Whether a field is sent on, or has come as far as it's meant to. If a translation finds its way
+// back to the author, it has had its hop.
 pub fn Hop.carries(self, field: Field) -> Bool {
-  field.kind != :one_hop or @is_author or @sender.renewed.has(field.name)
+  field.kind != :one_hop
+    or (@is_author and field.translated_from is none)
+    or @sender.renewed.has(field.name)
+}
+
+// Returns what to send for one field, or none if that field keeps the notice from the neighbor.
+// A translation takes the place of an essential field, and goes beside any other.
+pub fn Hop.forms(self, field: Field) -> List<Field>? {
+  claim if not stops(field, @receiver) { result is not none }
+  claim if result is some(forms) { @keeps(field, forms) and knows_essentials(@receiver, forms) }
+  claim if result is some(forms) {
+    every form in forms { @may_send(field, form) }
+  }
+
+  if not @carries(field) { return [] }
+  if @receiver.has(field.name) { return [field] }
+  restated = translate(field, @sender.rules, @receiver)
+  if field.kind == :essential { return [try restated] }
+  if restated is some(beside) { [field, beside] } else { [field] }
+}
+
+// Whether the fields that are sent do justice to one that's held. It has to be among them, unless
+// it has had its hop, or is essential and was translated for a neighbor that needed that.
+pub spec fn Hop.keeps(self, field: Field, sent: [Field]) -> Bool {
+  sent.has(field) or match field.kind {
+    :pass_along => false
+    :one_hop => not @may_leave(field)
+    :essential => not @receiver.has(field.name)
+      and any form in sent { is_translation(@sender.rules, field, form) }
+  }
+}
+
+// Whether holding one field entitles the sender to send the other.
+pub spec fn Hop.may_send(self, field: Field, form: Field) -> Bool {
+  (field.kind != :one_hop or @may_leave(field))
+    and (form == field or is_translation(@sender.rules, field, form))
+}
+
+pub spec fn Hop.may_leave(self, one_hop: Field) -> Bool {
+  @sender.renewed.has(one_hop.name) or (@is_author and one_hop.translated_from is none)
 }
 
 // Returns the copy to send over this hop, or none if the notice has to find another way.
 pub fn Hop.adapt(self, held: NoticeCopy) -> NoticeCopy? {
-  // A notice is held back just when one end can't understand an essential field.
-  claim (result is not none)
-    == (knows_essentials(@sender.understood, held.fields)
-      and knows_essentials(@receiver, held.fields))
+  // A notice that both ends can understand is never held back.
+  claim if knows_essentials(@sender.understood, held.fields)
+      and knows_essentials(@receiver, held.fields) {
+    result is not none
+  }
 
-  // Only a one-hop field is ever dropped, and the others keep every byte.
+  // Neither end is asked to act on an essential field that it can't understand.
   claim if result is some(sent) {
-    sent.notice == held.notice and every field in held.fields {
-      if field.kind != :one_hop { sent.fields.has(field) }
+    knows_essentials(@sender.understood, held.fields) and knows_essentials(@receiver, sent.fields)
+  }
+
+  // A pass-along field keeps every byte.
+  claim if result is some(sent) {
+    every field in held.fields {
+      if field.kind == :pass_along { sent.fields.has(field) }
     }
+  }
+
+  // Nothing is lost that could have been sent.
+  claim if result is some(sent) {
+    sent.notice == held.notice and every field in held.fields { @keeps(field, sent.fields) }
   }
 
   // Nothing is made up, and a one-hop field only leaves its author or a relay that renews it.
   claim if result is some(sent) {
-    every field in sent.fields {
-      held.fields.has(field)
-        and (field.kind != :one_hop or @is_author or @sender.renewed.has(field.name))
+    every form in sent.fields {
+      any field in held.fields { @may_send(field, form) }
     }
   }
 
-  if not can_act_on(held, @sender.understood) or not can_act_on(held, @receiver) { return none }
-  NoticeCopy { notice: held.notice, fields: held.fields.filter(field => @carries(field)) }
+  if not can_act_on(held, @sender.understood) { return none }
+  var fields = List<Field>()
+  for at, field in held.fields {
+    invariant knows_essentials(@receiver, fields)
+    invariant every done in held.fields[..at] { @keeps(done, fields) }
+    invariant every form in fields {
+      any source in held.fields { @may_send(source, form) }
+    }
+
+    for form in try @forms(field) { fields.push_unique(form) }
+  }
+
+  NoticeCopy { notice: held.notice, fields }
 }

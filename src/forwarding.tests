@@ -1,4 +1,4 @@
-import ./samples { essential, flood, names, one_hop, pass_along }
+import ./samples { essential, flood, names, one_hop, pass_along, translated }
 
 // What a relay that didn't write the notice sends to a neighbor that understands these fields.
 fn forwarded(sender: Abilities, receiver: Str, fields: [Field]) -> List<Field>? {
@@ -31,4 +31,32 @@ test "the author sends its one-hop fields, even to a neighbor that can't read th
   receiver = names("")
   written = flood([one_hop("signal")])
   expect Hop { sender, is_author: true, receiver }.adapt(written) == written
+}
+
+test "a translation that comes back to the author gets no second hop" {
+  sender = Abilities { understood: names("signal bars") }
+  returned = flood([translated(one_hop("bars"), "signal")])
+  expect Hop { sender, is_author: true, receiver: sender.understood }.adapt(returned) == flood([])
+}
+
+fn translator() -> Abilities {
+  Abilities { understood: names("new old"), rules: [Rule { from: "new", to: "old" }] }
+}
+
+test "an essential field is translated only for a neighbor that needs it" {
+  fields = [essential("new", "x")]
+  expect forwarded(translator(), "old", fields) == [translated(essential("old", "x"), "new")]
+  expect forwarded(translator(), "new old", fields) == [essential("new", "x")]
+  expect forwarded(translator(), "other", fields) is none
+}
+
+test "a pass-along field travels beside its translation, which is only added once" {
+  both: List<Field> = [pass_along("new", "x"), translated(pass_along("old", "x"), "new")]
+  expect forwarded(translator(), "old", [pass_along("new", "x")]) == both
+  expect forwarded(translator(), "old", both) == both
+}
+
+test "a translation doesn't overwrite a field that the author wrote" {
+  expect forwarded(translator(), "old", [essential("new", "x"), essential("old", "y")])
+    == [translated(essential("old", "x"), "new"), essential("old", "y")]
 }
