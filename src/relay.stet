@@ -1,42 +1,55 @@
 // The rules that each relay follows. A relay only knows its own abilities and what messages have
 // told it. It's given one event at a time, and answers with the packets to send.
-import ./forwarding { Abilities }
+import ./forwarding { Abilities, Hop, can_act_on }
+import ./notices { NoticeCopy, Shelf }
 
 // `upgrades` counts how often the sender has changed, so that a late hello can't undo a newer one.
 pub data Hello { upgrades: Size, understood: Set<Text> }
 
-pub type Message = hello(Hello) | hello_receipt(upgrades: Size)
+// `is_held` says that the sender has no use for this copy in return. It may well have a use for a
+// translation that it made, which can go where the original can't.
+pub data Offer { contents: NoticeCopy, is_held: Bool }
 
+pub type Message = hello(Hello) | hello_receipt(upgrades: Size) | offer(Offer) | receipt(NoticeCopy)
 pub data Packet { to: Text, message: Message }
 
 // What a message that needs a receipt is about.
-pub type Topic = abilities
+pub type Topic = abilities | notice(Text)
 
 // If a message has a topic, its sender needs a `timeout` on that topic once a receipt is overdue.
 pub fn Message.topic(self) -> Topic? {
   match self {
     :hello(_) => :abilities
-    :hello_receipt(_) => none
+    :offer(offer) => :notice(offer.contents.notice)
+    :hello_receipt(_) | :receipt(_) => none
   }
 }
 
 pub type Event =
   | link_up(neighbor: Text)
   | upgrade(Abilities)
+  | publish(NoticeCopy)
   | arrival(neighbor: Text, message: Message)
   | timeout(neighbor: Text, topic: Topic)
 
-pub data Reaction { packets: List<Packet> = [] }
+pub data Reaction {
+  packets: List<Packet> = [],
+  delivered: NoticeCopy? = none,  // a copy that the relay acts on, which brings it something new
+  refused: NoticeCopy? = none,    // a copy with an essential field that it can't understand
+}
 
 type Neighbor {
   hello: Hello? = none,  // the newest that it has sent
   knows_my_abilities: Bool = false,
+  confirmed: Shelf = Shelf.new(),  // the copies that it has said it holds
 }
 
 pub type Relay {
   pub readonly abilities: Abilities,
   upgrades: Size = 0,
   neighbors: Map<Text, Neighbor> = Map(),
+  held: Shelf = Shelf.new(),
+  authored: Set<Text> = Set(),
 }
 
 pub fn Relay.new(abilities: Abilities) -> Relay { Relay { abilities } }
@@ -45,38 +58,99 @@ pub fn Relay.handle(edit self, event: Event) -> Reaction {
   match event {
     :link_up(neighbor) => {
       _ = @neighbors.get_or_insert(neighbor, Neighbor {})
-      Reaction { packets: @hello_due(neighbor) }
+      Reaction { packets: @all_due(neighbor) }
     }
     :upgrade(abilities) => @upgrade(abilities)
-    :arrival(neighbor, :hello(hello)) => @learn(neighbor, hello)
-    :arrival(neighbor, :hello_receipt(upgrades)) => {
-      if upgrades == @upgrades {
-        @neighbors.get_or_insert(neighbor, Neighbor {}).knows_my_abilities = true
-      }
-
+    :publish(written) => {
+      @authored.add(written.notice)
+      @accept(written)
+    }
+    :arrival(from, :hello(hello)) => @learn(from, hello)
+    :arrival(from, :hello_receipt(upgrades)) => {
+      edit neighbor = @neighbors.get_or_insert(from, Neighbor {})
+      if upgrades == @upgrades { neighbor.knows_my_abilities = true }
+      Reaction {}
+    }
+    :arrival(from, :offer(offer)) => @receive(from, offer)
+    :arrival(from, :receipt(received)) => {
+      @confirm(from, received)
       Reaction {}
     }
     :timeout(neighbor, :abilities) => Reaction { packets: @hello_due(neighbor) }
+    :timeout(neighbor, :notice(notice)) => Reaction { packets: @offers_due(neighbor, notice) }
   }
 }
 
+// The new version may renew or translate fields that the old one couldn't.
 fn Relay.upgrade(edit self, abilities: Abilities) -> Reaction {
   @abilities = abilities
   @upgrades += 1
   for _, edit neighbor in @neighbors { neighbor.knows_my_abilities = false }
-  Reaction { packets: @neighbors.keys().flat_map(name => @hello_due(name)) }
+  Reaction { packets: @neighbors.keys().flat_map(name => @all_due(name)) }
 }
 
 // Even a stale hello gets a receipt, since the last receipt may have been lost.
 fn Relay.learn(edit self, from: Str, hello: Hello) -> Reaction {
+  receipt = Packet { to: from, message: :hello_receipt(hello.upgrades) }
   edit neighbor = @neighbors.get_or_insert(from, Neighbor {})
-  is_stale = neighbor.hello is some(known) and known.upgrades >= hello.upgrades
-  if not is_stale { neighbor.hello = hello }
-  Reaction { packets: [Packet { to: from, message: :hello_receipt(hello.upgrades) }] }
+  if neighbor.hello is some(known) and known.upgrades >= hello.upgrades {
+    return Reaction { packets: [receipt] }
+  }
+
+  neighbor.hello = hello
+  Reaction { packets: [receipt] + @all_offers_due(from) }
 }
+
+// A refused copy gets no receipt. Its sender is going by an old hello, and will adapt the copy
+// again when the new one gets through.
+fn Relay.receive(edit self, from: Str, offer: Offer) -> Reaction {
+  if offer.is_held { @confirm(from, offer.contents) }
+  var reaction = @accept(offer.contents)
+  if reaction.refused is none {
+    reaction.packets.push(Packet { to: from, message: :receipt(offer.contents) })
+  }
+
+  reaction
+}
+
+fn Relay.confirm(edit self, from: Str, received: NoticeCopy) {
+  @neighbors.get_or_insert(from, Neighbor {}).confirmed.add(received)
+}
+
+fn Relay.accept(edit self, arrived: NoticeCopy) -> Reaction {
+  if not can_act_on(arrived, @abilities.understood) { return Reaction { refused: arrived } }
+  if not @held.add(arrived) { return Reaction {} }
+  packets = @neighbors.keys().filter_map(name => @offer_due(name, arrived))
+  Reaction { packets, delivered: arrived }
+}
+
+fn Relay.all_due(self, to: Str) -> List<Packet> { @hello_due(to) + @all_offers_due(to) }
 
 fn Relay.hello_due(self, to: Str) -> List<Packet> {
   if @neighbors.get(to) is some(neighbor) and neighbor.knows_my_abilities { return [] }
   hello = Hello { upgrades: @upgrades, understood: @abilities.understood }
   [Packet { to, message: :hello(hello) }]
+}
+
+fn Relay.all_offers_due(self, to: Str) -> List<Packet> {
+  @held.notices().flat_map(notice => @offers_due(to, notice))
+}
+
+fn Relay.offers_due(self, to: Str, notice: Str) -> List<Packet> {
+  @held.copies(notice).filter_map(held => @offer_due(to, held))
+}
+
+// Every offer is made here. Nothing is offered to a neighbor until its hello has come.
+fn Relay.offer_due(self, to: Str, held: NoticeCopy) -> Packet? {
+  neighbor = try @neighbors.get(to)
+  hello = try neighbor.hello
+  hop = Hop {
+    sender: @abilities,
+    is_author: @authored.has(held.notice),
+    receiver: hello.understood,
+  }
+
+  contents = try hop.adapt(held)
+  if neighbor.confirmed.covers(contents) { return none }
+  Packet { to, message: :offer(Offer { contents, is_held: @held.covers(contents) }) }
 }
