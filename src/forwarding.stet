@@ -79,6 +79,22 @@ pub spec fn Hop.may_leave(self, one_hop: Field) -> Bool {
   @sender.renewed.has(one_hop.name) or (@is_author and one_hop.translated_from is none)
 }
 
+// What every copy that's sent has to be, given the one that's held.
+pub spec fn Hop.is_faithful(self, held: NoticeCopy, sent: NoticeCopy) -> Bool {
+  sent.notice == held.notice
+    // Neither end acts on an essential field that it can't understand.
+    and knows_essentials(@sender.understood, held.fields)
+    and knows_essentials(@receiver, sent.fields)
+    // A pass-along field keeps every byte.
+    and (every field in held.fields { field.kind != :pass_along or sent.fields.has(field) })
+    // Nothing is lost that could have been sent.
+    and (every field in held.fields { @keeps(field, sent.fields) })
+    // Nothing is made up, and a one-hop field only leaves its author or a relay that renews it.
+    and (every form in sent.fields {
+      any field in held.fields { @may_send(field, form) }
+    })
+}
+
 // Returns the copy to send over this hop, or none if the notice has to find another way.
 pub fn Hop.adapt(self, held: NoticeCopy) -> NoticeCopy? {
   // A notice that both ends can understand is never held back.
@@ -87,29 +103,7 @@ pub fn Hop.adapt(self, held: NoticeCopy) -> NoticeCopy? {
     result is not none
   }
 
-  // Neither end is asked to act on an essential field that it can't understand.
-  claim if result is some(sent) {
-    knows_essentials(@sender.understood, held.fields) and knows_essentials(@receiver, sent.fields)
-  }
-
-  // A pass-along field keeps every byte.
-  claim if result is some(sent) {
-    every field in held.fields {
-      if field.kind == :pass_along { sent.fields.has(field) }
-    }
-  }
-
-  // Nothing is lost that could have been sent.
-  claim if result is some(sent) {
-    sent.notice == held.notice and every field in held.fields { @keeps(field, sent.fields) }
-  }
-
-  // Nothing is made up, and a one-hop field only leaves its author or a relay that renews it.
-  claim if result is some(sent) {
-    every form in sent.fields {
-      any field in held.fields { @may_send(field, form) }
-    }
-  }
+  claim if result is some(sent) { @is_faithful(held, sent) }
 
   if not can_act_on(held, @sender.understood) { return none }
   var fields = List<Field>()

@@ -33,6 +33,9 @@ pub fn NoticeCopy.covers(self, other: NoticeCopy) -> Bool {
 // The fullest copies of each notice that someone has. Duplicates are told by their contents and not
 // by the notice's name, or a stripped copy would shut out a fuller one.
 pub type Shelf { by_notice: Map<Text, List<NoticeCopy>> = Map() }
+  claim every notice, copies in @by_notice {
+    every held in copies { held.notice == notice }
+  }
 
 pub fn Shelf.new() -> Shelf { Shelf {} }
 
@@ -43,8 +46,17 @@ pub fn Shelf.copies(self, notice: Str) -> [NoticeCopy] {
 }
 
 pub fn Shelf.covers(self, wanted: NoticeCopy) -> Bool {
+  // Only a copy with every one of its fields can make another seem old.
+  claim if result {
+    any held in @copies(wanted.notice) {
+      every field in wanted.fields { held.fields.has(field) }
+    }
+  }
+
   @copies(wanted.notice).any(held => held.covers(wanted))
 }
+
+pub spec fn Shelf.has(self, wanted: NoticeCopy) -> Bool { @copies(wanted.notice).has(wanted) }
 
 // Returns whether the copy was news. It then takes the place of those that it covers.
 pub fn Shelf.add(edit self, arrived: NoticeCopy) -> ignorable Bool {
@@ -53,6 +65,12 @@ pub fn Shelf.add(edit self, arrived: NoticeCopy) -> ignorable Bool {
   // Nothing is forgotten, and nothing else is taken to have arrived.
   claim every other: NoticeCopy {
     @covers(other) == ((old self).covers(other) or arrived.covers(other))
+  }
+
+  // A copy is kept exactly as it arrived.
+  claim if result { @has(arrived) } else { identical(self, old self) }
+  claim every other: NoticeCopy {
+    if @has(other) { other == arrived or (old self).has(other) }
   }
 
   if @covers(arrived) { return false }

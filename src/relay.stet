@@ -1,6 +1,6 @@
 // The rules that each relay follows. A relay only knows its own abilities and what messages have
 // told it. It's given one event at a time, and answers with the packets to send.
-import ./forwarding { Abilities, Hop, can_act_on }
+import ./forwarding { Abilities, Hop, can_act_on, knows_essentials }
 import ./notices { NoticeCopy, Shelf }
 
 // `upgrades` counts how often the sender has changed, so that a late hello can't undo a newer one.
@@ -55,6 +55,47 @@ pub type Relay {
 pub fn Relay.new(abilities: Abilities) -> Relay { Relay { abilities } }
 
 pub fn Relay.handle(edit self, event: Event) -> Reaction {
+  // A relay only delivers the copy that it was just given, and only if it understands every
+  // essential field.
+  claim if result.delivered is some(delivered) {
+    event.brings(delivered) and knows_essentials(@abilities.understood, delivered.fields)
+  }
+
+  // It only holds copies that it has delivered, and all that it offers is faithful to one of them.
+  claim @holds_at_most(old @held, result.delivered)
+  claim @are_faithful(result.packets)
+
+  // Whatever came first, a copy that brings something new is delivered and goes to each neighbor.
+  claim every arrived: NoticeCopy {
+    if event.brings(arrived)
+        and knows_essentials(@abilities.understood, arrived.fields)
+        and not (old @held).covers(arrived) {
+      result.delivered == arrived and @held.has(arrived) and @serves_all(arrived, result.packets)
+    }
+  }
+
+  // It's offered again at each timeout, until that neighbor has confirmed a copy that's as full.
+  claim if event is :timeout(to, :notice(notice)) {
+    every held in @held.copies(notice) { @serves(to, held, result.packets) }
+  }
+
+  // Only the neighbor itself can confirm a copy.
+  claim every name: Text, other: NoticeCopy {
+    if @is_confirmed(name, other) {
+      (old self).is_confirmed(name, other) or event.confirms(name, other)
+    }
+  }
+
+  // A relay is only the author of what it has published.
+  claim every notice in @authored {
+    (old @authored).has(notice) or (event is :publish(written) and written.notice == notice)
+  }
+
+  // A copy is never forgotten, unless it's for a fuller one.
+  claim every other: NoticeCopy {
+    if (old @held).covers(other) { @held.covers(other) }
+  }
+
   match event {
     :link_up(neighbor) => {
       _ = @neighbors.get_or_insert(neighbor, Neighbor {})
@@ -118,13 +159,20 @@ fn Relay.confirm(edit self, from: Str, received: NoticeCopy) {
 }
 
 fn Relay.accept(edit self, arrived: NoticeCopy) -> Reaction {
+  claim @are_faithful(result.packets)
+  claim if result.delivered is not none { @serves_all(arrived, result.packets) }
+
   if not can_act_on(arrived, @abilities.understood) { return Reaction { refused: arrived } }
   if not @held.add(arrived) { return Reaction {} }
   packets = @neighbors.keys().filter_map(name => @offer_due(name, arrived))
   Reaction { packets, delivered: arrived }
 }
 
-fn Relay.all_due(self, to: Str) -> List<Packet> { @hello_due(to) + @all_offers_due(to) }
+fn Relay.all_due(self, to: Str) -> List<Packet> {
+  claim @are_faithful(result)
+
+  @hello_due(to) + @all_offers_due(to)
+}
 
 fn Relay.hello_due(self, to: Str) -> List<Packet> {
   if @neighbors.get(to) is some(neighbor) and neighbor.knows_my_abilities { return [] }
@@ -133,15 +181,23 @@ fn Relay.hello_due(self, to: Str) -> List<Packet> {
 }
 
 fn Relay.all_offers_due(self, to: Str) -> List<Packet> {
+  claim @are_faithful(result)
+
   @held.notices().flat_map(notice => @offers_due(to, notice))
 }
 
 fn Relay.offers_due(self, to: Str, notice: Str) -> List<Packet> {
+  claim @are_faithful(result)
+  claim every held in @held.copies(notice) { @serves(to, held, result) }
+
   @held.copies(notice).filter_map(held => @offer_due(to, held))
 }
 
 // Every offer is made here. Nothing is offered to a neighbor until its hello has come.
 fn Relay.offer_due(self, to: Str, held: NoticeCopy) -> Packet? {
+  claim if result is some(packet) { @is_offer_of(held, packet) and packet.to == to }
+  claim if result is none { @needs_no_offer(to, held) }
+
   neighbor = try @neighbors.get(to)
   hello = try neighbor.hello
   hop = Hop {
@@ -153,4 +209,78 @@ fn Relay.offer_due(self, to: Str, held: NoticeCopy) -> Packet? {
   contents = try hop.adapt(held)
   if neighbor.confirmed.covers(contents) { return none }
   Packet { to, message: :offer(Offer { contents, is_held: @held.covers(contents) }) }
+}
+
+// The terms that the claims above use.
+
+spec fn Event.brings(self, given: NoticeCopy) -> Bool {
+  match self {
+    :publish(written) => written == given
+    :arrival(_, :offer(offer)) => offer.contents == given
+    else => false
+  }
+}
+
+spec fn Event.confirms(self, name: Str, other: NoticeCopy) -> Bool {
+  match self {
+    :arrival(from, :receipt(received)) => from == name and received.covers(other)
+    :arrival(from, :offer(offer)) => from == name and offer.is_held and offer.contents.covers(other)
+    else => false
+  }
+}
+
+spec fn Relay.is_confirmed(self, name: Str, other: NoticeCopy) -> Bool {
+  @neighbors.get(name) is some(neighbor) and neighbor.confirmed.covers(other)
+}
+
+spec fn Relay.holds_at_most(self, before: Shelf, delivered: NoticeCopy?) -> Bool {
+  every held: NoticeCopy {
+    if @held.has(held) { before.has(held) or delivered == held }
+  }
+}
+
+spec fn Relay.is_faithful(self, hello: Hello, held: NoticeCopy, sent: NoticeCopy) -> Bool {
+  hop = Hop {
+    sender: @abilities,
+    is_author: @authored.has(held.notice),
+    receiver: hello.understood,
+  }
+
+  hop.is_faithful(held, sent)
+}
+
+spec fn Relay.is_offer_of(self, held: NoticeCopy, packet: Packet) -> Bool {
+  packet.message is :offer(offer)
+    and @neighbors.get(packet.to) is some(neighbor)
+    and neighbor.hello is some(hello)
+    and @is_faithful(hello, held, offer.contents)
+}
+
+spec fn Relay.are_faithful(self, packets: [Packet]) -> Bool {
+  every packet in packets {
+    if packet.message is :offer(offer) {
+      any held in @held.copies(offer.contents.notice) { @is_offer_of(held, packet) }
+    }
+  }
+}
+
+// The only excuses for not offering a copy: the neighbor hasn't said hello, one end can't
+// understand the copy as it is, or the neighbor has confirmed all that it would get.
+spec fn Relay.needs_no_offer(self, to: Str, held: NoticeCopy) -> Bool {
+  neighbor = @neighbors.get(to) else return true
+  hello = neighbor.hello else return true
+  not knows_essentials(@abilities.understood, held.fields)
+    or not knows_essentials(hello.understood, held.fields)
+    or any sent: NoticeCopy {
+      @is_faithful(hello, held, sent) and neighbor.confirmed.covers(sent)
+    }
+}
+
+spec fn Relay.serves(self, to: Str, held: NoticeCopy, packets: [Packet]) -> Bool {
+  @needs_no_offer(to, held)
+    or any packet in packets { packet.to == to and @is_offer_of(held, packet) }
+}
+
+spec fn Relay.serves_all(self, held: NoticeCopy, packets: [Packet]) -> Bool {
+  every name, _ in @neighbors { @serves(name, held, packets) }
 }
