@@ -1,5 +1,5 @@
 import ./forwarding { Abilities }
-import ./samples { names }
+import ./samples { essential, flood, names, pass_along }
 
 const committee = """
   # The first standard, and an extension.
@@ -50,4 +50,50 @@ test standard_mistake {
   "translate area to map versions 1"                   => "area and map have to be of the same kind"
   `translate area to zone versions 1 "a"="b" 0x61="c"` => `"a" is translated twice`
   `translate area to zone versions 1 "a" "b"`          => "expected '='"
+}
+
+const valley = """
+  {committee}
+  relay town version 3
+  relay mill version 1
+  relay farm version 2
+  link town mill loss 20% delay 2-5
+  link farm town
+  at 9 mend mill town
+  at 4 send flood from town area="riverbank" map=0x00ff
+  at 4 cut town mill
+  at 2 upgrade mill to 2
+  """
+
+test "relays and links are read" {
+  scenario = parse(valley)
+  expect scenario.relays.keys() == ["town", "mill", "farm"] and scenario.relays["farm"] == 2
+  expect scenario.links[ends("mill", "town")] == Link { loss: 20, min_delay: 2, max_delay: 5 }
+  expect scenario.links[ends("town", "farm")] == Link { loss: 0, min_delay: 1, max_delay: 1 }
+}
+
+test "steps are put in order of time, and a tie keeps the order of the lines" {
+  written = flood([essential("area", "riverbank"), pass_along("map", [0, 0xff])])
+  link = ends("town", "mill")
+  expect parse(valley).steps.map(step => (step.at, step.change))
+    == [(2, :upgrade("mill", 2)), (4, :send("town", written)), (4, :cut(link)), (9, :mend(link))]
+}
+
+fn network_mistake(line: Str) -> Text { mistake_after(valley, line) }
+
+test network_mistake {
+  "node ridge"                             => "a line has to begin with field, translate, relay, link or at"
+  "relay mill version 2"                   => "the relay mill is already defined"
+  "link mill ridge"                        => "no relay ridge is defined above"
+  "link mill mill"                         => "a relay can't be linked to itself"
+  "link mill town"                         => "mill and town are already linked"
+  "link mill farm loss 100%"               => "the loss has to be under 100%, or else cut the link"
+  "link mill farm loss 0.5"                => "expected '%'"
+  "at -1 cut mill town"                    => "expected a tick"
+  "at 1 drop mill"                         => "expected send, upgrade, cut or mend"
+  "at 1 cut mill farm"                     => "no link between farm and mill is defined above"
+  "at 5 send flood from farm"              => "there's already a notice flood"
+  `at 5 send fire from farm map="" map=""` => "map is given twice"
+  `at 1 send fire from mill map=""`        => "at tick 1, mill is on version 1, which doesn't understand map"
+  `at 2 send fire from mill map=""`        => "no mistake"
 }
