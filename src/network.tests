@@ -1,0 +1,104 @@
+import ./samples { essential, flood, one_hop, pass_along, translated }
+import ./scenario { parse }
+
+const committee = """
+  field zone essential versions 1+
+  field area essential versions 3+
+  field map pass-along versions 3+
+  field battery one-hop versions 2+ renewed
+  translate area to zone versions 3+ "riverbank"="north"
+  """
+
+fn outcome_of(lines: Str, seed: Int = 1, until: Tick? = none) -> Outcome {
+  run(parse("{committee}\n{lines}"), seed, until, (_, _) => {})
+}
+
+fn Outcome.copies(self, relay: Str) -> List<NoticeCopy> {
+  @delivered(relay, "flood").map(delivery => delivery.contents)
+}
+
+const chain = """
+  relay town version 3
+  relay mill version 1
+  relay farm version 3
+  """
+
+test "a quiet link carries a hello and a receipt each way, and one offer with its receipt" {
+  outcome = outcome_of("{chain}\nlink town farm delay 3\nat 10 send flood from town")
+  expect outcome.delivered("farm", "flood") == [Delivery { at: 13, contents: flood([]) }]
+  expect outcome.packets_sent == 6 and outcome.packets_lost == 0
+  expect outcome.is_settled and outcome.last_tick == 16
+}
+
+test "a notice crosses an old relay, whatever is lost" (seed: Int) {
+  outcome = outcome_of(
+    """
+      {chain}
+      link town mill loss 60% delay 1-9
+      link mill farm loss 60% delay 0-3
+      at 0 send flood from town area="riverbank" map=0x00ff battery="low"
+      """,
+    seed,
+  )
+  expect outcome.copies("farm")
+    == [flood([translated(essential("zone", "north"), "area"), pass_along("map", [0, 0xff])])]
+}
+
+test "a fuller copy on a slow route follows a stripped one on a fast route" {
+  outcome = outcome_of("""
+    {chain}
+    relay ridge version 2
+    link town mill
+    link mill farm
+    link town farm delay 20
+    link farm ridge
+    at 0 send flood from town battery="low"
+    """)
+  expect outcome.copies("ridge") == [flood([]), flood([one_hop("battery", "low")])]
+}
+
+test "a notice waits for an upgrade, and for a link to be mended" {
+  lines = """
+    {chain}
+    link town mill
+    link mill farm
+    at 0 cut mill farm
+    at 0 send flood from town area="hilltop"
+    at 50 upgrade mill to 3
+    at 90 mend mill farm
+    """
+  expect outcome_of(lines).delivered("mill", "flood")[0].at == 52
+  expect outcome_of(lines).delivered("farm", "flood")[0].at == 92
+
+  early = outcome_of(lines, until: 91)
+  expect early.copies("farm").is_empty() and not early.is_settled
+}
+
+test "a packet that's under way when its link is cut is lost, and the run still ends" {
+  outcome =
+    outcome_of("{chain}\nlink town farm delay 5\nat 20 send flood from town\nat 22 cut town farm")
+  expect outcome.copies("farm").is_empty() and outcome.packets_lost == 1 and outcome.is_settled
+}
+
+test "a relay that's rolled back refuses a copy that's under way, and then gets a translation" {
+  scenario = parse("""
+    {committee}
+    {chain}
+    link town farm delay 5
+    at 20 send flood from town area="riverbank"
+    at 22 upgrade farm to 1
+    """)
+  var refusals = List<Tick>()
+  outcome = run(scenario, 1, none, (at, happening) => if happening is :refused("farm", _) {
+    refusals.push(at)
+  })
+
+  expect refusals == [25]
+  expect outcome.copies("farm") == [flood([translated(essential("zone", "north"), "area")])]
+}
+
+test "a link loses about the share that it's given" {
+  sends = List.filled_by(200, n => "at 0 send n{n} from town").join("\n")
+  outcome = outcome_of("{chain}\nlink town farm loss 30%\n{sends}")
+  expect 25 <= 100 * outcome.packets_lost / outcome.packets_sent < 35
+}
