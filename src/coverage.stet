@@ -40,8 +40,10 @@ pub fn Coverage.understands(self, relay: Str, field: Str) -> Bool {
 }
 
 // A one-hop field that isn't renewed is only meant for the author's neighbors.
+pub fn Coverage.is_for_neighbors(self, field: Field) -> Bool {
+  field.kind == :one_hop and not @scenario.standard.fields[field.name].is_renewed
+}
+
 pub fn Coverage.is_meant_for(self, relay: Str, field: Field) -> Bool {
-  field.kind != :one_hop
-    or @scenario.standard.fields[field.name].is_renewed
-    or @scenario.links.has(ends(@author, relay))
+  not @is_for_neighbors(field) or @scenario.links.has(ends(@author, relay))
 }

@@ -115,3 +115,15 @@ pub fn World.renews(self, version: Int, name: Str) -> Bool {
 
 // Each link, in both directions.
 pub fn World.hops(self) -> List<(Int, Int)> { @links + @links.map(((a, b)) => (b, a)) }
+
+// Whether links join the author to this relay.
+pub fn World.has_route_to(self, relay: Int) -> Bool {
+  var reached: List<Int> = [0]
+  for _ in @versions {
+    for (a, b) in @hops() {
+      if reached.has(a) { reached.push_unique(b) }
+    }
+  }
+
+  reached.has(relay)
+}

@@ -1,0 +1,158 @@
+// Who went without a notice or one of its fields, and what stood in the way at the end of the run.
+import ./coverage { Coverage }
+import ./forwarding { Abilities, Hop, stops }
+import ./network { Outcome }
+import ./notices { Field, NoticeCopy }
+import ./scenario { Ends, Scenario, ends }
+import ./standard { Version }
+
+// What comes of a relay's not understanding a field.
+pub type Effect =
+  | blocks     // The field is essential, and no translation was on offer.
+  | withholds  // The same, for a notice that it took before its version changed.
+  | takes_translation
+  | drops
+
+pub data Blame { relay: Text, field: Text, effect: Effect }
+pub type Obstacle = old_relay(Blame) | cut(Ends) | under_way(Ends)
+
+// A connected group of relays that lack the same thing, with the first obstacle on each route to
+// them. It has no obstacles only if there's no route.
+pub data Gap {
+  field: Text?,  // none if it's the whole notice that they lack
+  relays: List<Text>,
+  obstacles: List<Obstacle>,
+}
+
+// The network at the end of a run, arranged for finding gaps.
+pub type Survey {
+  neighbors: Map<Text, List<Text>> = Map(),
+  by_version: Map<Version, Abilities> = Map(),
+}
+
+pub fn Survey.new(scenario: Scenario, outcome: Outcome) -> Survey {
+  var survey = Survey {}
+  for relay, version in outcome.versions {
+    survey.neighbors[relay] = []
+    if not survey.by_version.has(version) {
+      survey.by_version[version] = scenario.standard.abilities(version)
+    }
+  }
+
+  for (a, b), _ in scenario.links {
+    survey.neighbors[a].push(b)
+    survey.neighbors[b].push(a)
+  }
+
+  survey
+}
+
+pub fn Survey.gaps(self, coverage: Coverage) -> List<Gap> {
+  @gaps_in(coverage, none) + coverage.written.fields.flat_map(field => @gaps_in(coverage, field))
+}
+
+// Here and below, `wanted` is a field as its author wrote it, or none for any copy of the notice.
+fn supplies(held: NoticeCopy, wanted: Field?) -> Bool {
+  if wanted is some(field) { held.fields.has(field) } else { true }
+}
+
+fn Survey.gaps_in(self, coverage: Coverage, wanted: Field?) -> List<Gap> {
+  var gaps = List<Gap>(), explored = Set<Text>()
+  for start in coverage.recipients() {
+    if explored.has(start) or not is_lacking(coverage, start, wanted) { continue }
+    (region, obstacles) = @explore(coverage, start, wanted)
+    explored.add_all(region)
+    relays = region.keys().filter(relay => is_lacking(coverage, relay, wanted))
+    gaps.push(Gap { field: wanted?.name, relays: relays.sorted(), obstacles: obstacles.keys() })
+  }
+
+  gaps
+}
+
+// A relay that got nothing is in the whole notice's gap, and not in each field's too.
+fn is_lacking(coverage: Coverage, relay: Str, wanted: Field?) -> Bool {
+  got_nothing = coverage.copies(relay).is_empty()
+  field = wanted else return got_nothing
+  not got_nothing and coverage.is_meant_for(relay, field) and not coverage.has_intact(relay, field)
+}
+
+// Spreads out from a relay as far as those that have what's wanted. Returns the relays on the way,
+// and the obstacles at the edge.
+fn Survey.explore(
+  self,
+  coverage: Coverage,
+  start: Str,
+  wanted: Field?,
+) -> (Set<Text>, Set<Obstacle>) {
+  is_for_neighbors = wanted is some(field) and coverage.is_for_neighbors(field)
+  var region = Set<Text>(), obstacles = Set<Obstacle>(), visited: Size = 0
+  region.add(start)
+  while visited < region.size {
+    relay = copy region.key_at(visited)
+    visited += 1
+    for neighbor in @neighbors[relay] {
+      if is_for_neighbors and neighbor != coverage.author { continue }
+      copies = coverage.copies(neighbor).filter(held => supplies(held, wanted))
+      if copies.is_empty() {
+        region.add(neighbor)
+      } else {
+        obstacles.extend(@obstacles_between(coverage, neighbor, relay, copies, wanted))
+      }
+    }
+  }
+
+  (region, obstacles)
+}
+
+// Why none of these copies has brought what's wanted over a link.
+fn Survey.obstacles_between(
+  self,
+  coverage: Coverage,
+  from: Str,
+  to: Str,
+  copies: [NoticeCopy],
+  wanted: Field?,
+) -> List<Obstacle> {
+  versions = coverage.outcome.versions
+  hop = Hop {
+    sender: @by_version[versions[from]],
+    is_author: from == coverage.author,
+    receiver: @by_version[versions[to]].understood,
+  }
+
+  link = ends(from, to)
+  is_cut = coverage.outcome.cut_links.has(link)
+  if copies.any(held => hop.adapt(held) is some(sent) and supplies(sent, wanted)) {
+    return if is_cut { [:cut(link)] } else { [:under_way(link)] }
+  }
+
+  var obstacles = copies
+    .flat_map(held => blames(hop, from, to, held, wanted))
+    .map(blame => Obstacle.old_relay(blame))
+  if is_cut { obstacles.push(:cut(link)) }
+  obstacles
+}
+
+// The fields of one copy that keep what's wanted from crossing a hop, and whose fault that is.
+fn blames(hop: Hop, from: Str, to: Str, held: NoticeCopy, wanted: Field?) -> List<Blame> {
+  held.fields.filter_map(field => {
+    if stops(field, hop.sender.understood) {
+      return Blame { relay: from, field: field.name, effect: :withholds }
+    }
+
+    if hop.forms(field) is none {
+      return Blame { relay: to, field: field.name, effect: :blocks }
+    }
+
+    if wanted != field { return none }
+    if not hop.carries(field) {
+      return Blame { relay: from, field: field.name, effect: :drops }
+    }
+
+    if stops(field, hop.receiver) {
+      return Blame { relay: to, field: field.name, effect: :takes_translation }
+    }
+
+    none
+  })
+}
