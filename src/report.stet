@@ -1,19 +1,34 @@
 // The text that the command prints.
 import unicode
 import ./coverage { Coverage }
+import ./gaps { Blame, Gap, Obstacle, Survey }
 import ./lines { value_text }
 import ./network { Outcome }
 import ./notices { Field }
 import ./scenario { Scenario }
 
 pub fn report(scenario: Scenario, outcome: Outcome) -> Text {
-  var text = ""
+  survey = Survey(scenario, outcome)
+  var text = "", blockers = Map<Text, Blocker>()
   for step in scenario.steps {
     :send(author, written) = step.change else continue
     if step.at > outcome.last_tick { break }
+    coverage = Coverage { scenario, outcome, author, written }
     text.add("Notice {written.notice}, sent by {author} at tick {step.at}\n")
     for field in written.fields { text.add("  {field_text(field)} ({field.kind.word})\n") }
-    text.add("\n{recipient_table(Coverage { scenario, outcome, author, written })}\n")
+    text.add("\n{recipient_table(coverage)}\n")
+
+    gaps = survey.gaps(coverage)
+    for gap in gaps {
+      text.add(gap_text(gap, outcome))
+      note_blockers(edit blockers, written.notice, gap)
+    }
+
+    if not gaps.is_empty() { text.add("\n") }
+  }
+
+  if not blockers.is_empty() {
+    text.add("Relays in the way\n{blocker_table(blockers, outcome)}\n")
   }
 
   ending = if outcome.is_settled {
@@ -64,4 +79,56 @@ fn cell(coverage: Coverage, relay: Str, field: Field) -> Text {
   for form in coverage.translations(relay, field) { parts.push("as {field_text(form)}") }
   if not parts.is_empty() { return parts.join(", ") }
   if coverage.is_meant_for(relay, field) { "missing" } else { "-" }
+}
+
+fn gap_text(gap: Gap, outcome: Outcome) -> Text {
+  lacked = if gap.field is some(name) { "{name} as written" } else { "the notice" }
+  var reasons = gap.obstacles.map(obstacle => obstacle_text(obstacle, outcome))
+  if reasons.is_empty() { reasons.push("no links lead there from the author") }
+  "  Without {lacked}: {gap.relays.join(", ")}\n" + reasons.map(reason => "    {reason}\n").join("")
+}
+
+fn obstacle_text(obstacle: Obstacle, outcome: Outcome) -> Text {
+  match obstacle {
+    :old_relay(blame) =>
+      "{blame.relay} (version {outcome.versions[blame.relay]}) {blame_text(blame)}"
+    :cut((a, b)) => "the link between {a} and {b} is cut"
+    :under_way((a, b)) => "it has yet to cross the link between {a} and {b}"
+  }
+}
+
+fn blame_text(blame: Blame) -> Text {
+  match blame.effect {
+    :blocks => "doesn't understand {blame.field}, and a neighbor has no translation for it"
+    :withholds => "no longer understands {blame.field}, so it holds the notice back"
+    :takes_translation => "doesn't understand {blame.field}, so it needs a translation"
+    :drops => "doesn't understand {blame.field}, so it drops that field"
+  }
+}
+
+// What one relay would have to learn, and the notices that it hindered.
+data Blocker { fields: Set<Text> = Set(), notices: Set<Text> = Set() }
+
+fn note_blockers(edit blockers: Map<Text, Blocker>, notice: Str, gap: Gap) {
+  for obstacle in gap.obstacles {
+    :old_relay(blame) = obstacle else continue
+    edit blocker = blockers.get_or_insert(blame.relay, Blocker {})
+    blocker.fields.add(blame.field)
+    blocker.notices.add(notice)
+  }
+}
+
+fn blocker_table(blockers: Map<Text, Blocker>, outcome: Outcome) -> Text {
+  var rows: List<List<Text>> = [["relay", "version", "doesn't understand", "hindered"]]
+  for relay, version in outcome.versions {
+    blocker = blockers.get(relay) else continue
+    rows.push([
+      relay,
+      "{version}",
+      blocker.fields.keys().join(", "),
+      blocker.notices.keys().join(", "),
+    ])
+  }
+
+  indented_table(rows)
 }
