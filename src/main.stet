@@ -1,4 +1,4 @@
-// relays [SCENARIO] [--seed N] [--until TICK]
+// relays [SCENARIO] [--seed N] [--until TICK] [--trace]
 //
 // Exits with 1 for a mistake in the scenario, with 2 for a wrong option or a file that can't be
 // read, and with 3 if output was lost.
@@ -8,6 +8,7 @@ import system
 import ./network
 import ./report { report }
 import ./scenario { Tick, parse }
+import ./trace { trace_line }
 
 // Floods a scenario's notices through relays of mixed versions, and reports what each one got.
 // Reads standard input if no file is named.
@@ -15,6 +16,7 @@ data Options {
   file: cli.File?,
   seed: Int = 1,  // picks the losses and delays
   until: Tick?,   // stop after this tick
+  trace: Bool,    // first print every packet and decision
 }
 
 Options is cli.Cli {
@@ -36,7 +38,11 @@ fn main() -> u8 {
   text = input.utf8() else return report_error(1, "the scenario isn't UTF-8")
   scenario = parse(text) catch e { return report_error(1, "line {e.line}: {e.message}") }
   io.with_stdout(print => {
-    outcome = network.run(scenario, options.seed, options.until, (_, _) => {})
+    outcome = network.run(scenario, options.seed, options.until, (at, happening) => {
+      if options.trace { print(trace_line(at, happening)) }
+    })
+
+    if options.trace { print("\n") }
     print(report(scenario, outcome))
   }) catch e {
     return report_error(3, "the output is incomplete: {e}")
