@@ -86,6 +86,9 @@ pub fn Relay.handle(edit self, event: Event) -> Reaction {
     }
   }
 
+  // Only an upgrade changes what it understands.
+  claim identical(@abilities, if event is :upgrade(new) { new } else { old @abilities })
+
   // A relay is only the author of what it has published.
   claim every notice in @authored {
     (old @authored).has(notice) or (event is :publish(written) and written.notice == notice)
