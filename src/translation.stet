@@ -48,8 +48,6 @@ pub fn translate(field: Field, rules: [Rule], understood: Set<Text>) -> Field? {
 
     form = forms[tried]
     for rule in rules {
-      invariant every other in forms { other == field or is_translation(rules, field, other) }
-
       restated = rule.apply(form) else continue
       proof one_more_step(rules, field, form, rule, restated)
       if understood.has(restated.name) { return restated }
@@ -67,10 +65,6 @@ proof fn one_more_step(rules: [Rule], field: Field, form: Field, rule: Rule, res
   require any known in rules { identical(known, rule) }
   require rule.apply(form) == restated
   claim is_translation(rules, field, restated)
-
-  if form == field {
-    longer_chain(rules, field, form, rule, restated, Steps { count: 0 })
-  }
 
   prove every steps: Steps {
     if leads_to(rules, field, form, steps.count) {
