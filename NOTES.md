@@ -19,3 +19,25 @@
 6. Losses only delay a notice. In the end it gets wherever the relays' abilities let it go.
 7. The report accounts for all that a recipient missed, and only blames a relay for a field that it
    really doesn't understand.
+
+## Other rules
+- A rule's two fields have to be of the same kind, so that none can make an essential field optional.
+- A rule only runs in the direction that it's written. With a table, it only covers the listed values.
+- A relay chains its rules. The shortest chain wins, and then the earlier rule.
+- A translation never overwrites a field. If the author wrote that field too, the recipient gets both.
+- Copies aren't merged. A relay forwards each one that no other of its copies makes redundant, so many
+  versions that each strip a different field can multiply the copies. The report shows the best of
+  each field from all of a relay's copies.
+- A translated copy floods too, even to relays that have the original, since it can go further.
+- A relay keeps its notices for the whole run, so a neighbor that's upgraded later still gets them. It
+  doesn't keep a copy that it refuses.
+- A relay offers a neighbor nothing until that neighbor's hello has come. Hellos and offers are
+  repeated until there's a receipt, one tick after the link's slowest round trip.
+- A cut loses the packets that would arrive while it lasts. Nothing is sent over a cut link.
+- A notice needs a name of its own, and its author has to understand all its fields when it's sent.
+- Steps at the same tick happen in the order of their lines, and before that tick's packets arrive.
+- A run goes on until nothing more can happen. The same scenario and seed give the same report.
+- Versions, `unread` and blame are as of the end of the run. An essential field is never `unread`.
+- The report names the first obstacle on each route, so upgrading that relay may uncover another. A
+  newer relay is blamed like an older one, if its version has retired the field.
+- Versions, ticks and delays in a scenario go from 0 to 4,294,967,295.
