@@ -1,7 +1,7 @@
 // What a relay sends to one neighbor: which fields it preserves, drops or translates, and when the
 // notice has to go around that neighbor.
 import ./notices { Field, NoticeCopy }
-import ./translation { Rule, is_translation, translate }
+import ./translation { Rule, can_translate, is_translation, translate }
 
 // What one version of the relay can do. The sets hold the names of fields.
 pub data Abilities {
@@ -45,8 +45,9 @@ pub fn Hop.carries(self, field: Field) -> Bool {
 // Returns what to send for one field, or none if that field keeps the notice from the neighbor.
 // A translation takes the place of an essential field, and goes beside any other.
 pub fn Hop.forms(self, field: Field) -> List<Field>? {
-  claim if not stops(field, @receiver) { result is not none }
+  claim (result is none) == @is_blocked_by(field)
   claim if result is some(forms) { @keeps(field, forms) and knows_essentials(@receiver, forms) }
+  claim if result is some(forms) { @translates(field, forms) }
   claim if result is some(forms) {
     every form in forms { @may_send(field, form) }
   }
@@ -56,6 +57,19 @@ pub fn Hop.forms(self, field: Field) -> List<Field>? {
   restated = translate(field, @sender.rules, @receiver)
   if field.kind == :essential { return [try restated] }
   if restated is some(beside) { [field, beside] } else { [field] }
+}
+
+// Whether this field keeps a notice from the neighbor: it's essential, and the neighbor can't
+// understand it in any form that the sender's rules allow.
+pub spec fn Hop.is_blocked_by(self, field: Field) -> Bool {
+  field.kind == :essential
+    and not @receiver.has(field.name)
+    and not can_translate(@sender.rules, field, @receiver)
+}
+
+pub spec fn Hop.can_cross(self, held: NoticeCopy) -> Bool {
+  knows_essentials(@sender.understood, held.fields)
+    and every field in held.fields { not @is_blocked_by(field) }
 }
 
 // Whether the fields that are sent do justice to one that's held. It has to be among them, unless
@@ -69,10 +83,25 @@ pub spec fn Hop.keeps(self, field: Field, sent: [Field]) -> Bool {
   }
 }
 
-// Whether holding one field entitles the sender to send the other.
+// Whether the neighbor is sent a translation that it understands, if it needs one and the rules
+// allow one. That goes for a field of any kind, unless it has had its hop.
+pub spec fn Hop.translates(self, field: Field, sent: [Field]) -> Bool {
+  @receiver.has(field.name)
+    or (field.kind == :one_hop and not @may_leave(field))
+    or not can_translate(@sender.rules, field, @receiver)
+    or any form in sent {
+      is_translation(@sender.rules, field, form) and @receiver.has(form.name)
+    }
+}
+
+// Whether holding one field entitles the sender to send the other. A translation is only for a
+// neighbor that understands it, and doesn't understand the field.
 pub spec fn Hop.may_send(self, field: Field, form: Field) -> Bool {
   (field.kind != :one_hop or @may_leave(field))
-    and (form == field or is_translation(@sender.rules, field, form))
+    and (form == field
+      or (is_translation(@sender.rules, field, form)
+        and @receiver.has(form.name)
+        and not @receiver.has(field.name)))
 }
 
 pub spec fn Hop.may_leave(self, one_hop: Field) -> Bool {
@@ -89,6 +118,8 @@ pub spec fn Hop.is_faithful(self, held: NoticeCopy, sent: NoticeCopy) -> Bool {
     and (every field in held.fields { field.kind != :pass_along or sent.fields.has(field) })
     // Nothing is lost that could have been sent.
     and (every field in held.fields { @keeps(field, sent.fields) })
+    // Nothing goes untranslated that could have been translated.
+    and (every field in held.fields { @translates(field, sent.fields) })
     // Nothing is made up, and a one-hop field only leaves its author or a relay that renews it.
     and (every form in sent.fields {
       any field in held.fields { @may_send(field, form) }
@@ -97,7 +128,10 @@ pub spec fn Hop.is_faithful(self, held: NoticeCopy, sent: NoticeCopy) -> Bool {
 
 // Returns the copy to send over this hop, or none if the notice has to find another way.
 pub fn Hop.adapt(self, held: NoticeCopy) -> NoticeCopy? {
-  // A notice that both ends can understand is never held back.
+  // A notice is only held back if one end can't understand it, even with a translation.
+  claim (result is not none) == @can_cross(held)
+
+  // So one that both ends can understand as it is always goes.
   claim if knows_essentials(@sender.understood, held.fields)
       and knows_essentials(@receiver, held.fields) {
     result is not none
@@ -110,6 +144,8 @@ pub fn Hop.adapt(self, held: NoticeCopy) -> NoticeCopy? {
   for at, field in held.fields {
     invariant knows_essentials(@receiver, fields)
     invariant every done in held.fields[..at] { @keeps(done, fields) }
+    invariant every done in held.fields[..at] { @translates(done, fields) }
+    invariant every done in held.fields[..at] { not @is_blocked_by(done) }
     invariant every form in fields {
       any source in held.fields { @may_send(source, form) }
     }

@@ -1,3 +1,4 @@
+import ./notices { Kind }
 import ./samples { essential, flood, names, one_hop, pass_along, translated }
 
 // What a relay that didn't write the notice sends to a neighbor that understands these fields.
@@ -48,6 +49,15 @@ test "an essential field is translated only for a neighbor that needs it" {
   expect forwarded(translator(), "old", fields) == [translated(essential("old", "x"), "new")]
   expect forwarded(translator(), "new old", fields) == [essential("new", "x")]
   expect forwarded(translator(), "other", fields) is none
+}
+
+test "a value of any size is translated, in a field of any kind" {
+  value = List.filled(each(0, 13, 256, 70_000), u8(0xff))
+  field = Field { name: "new", kind: each(Kind.all), value }
+  sender = Abilities { ..translator(), renewed: names("new") }
+  restated = translated(Field { ..field, name: "old" }, "new")
+  expected: List<Field> = if field.kind == :essential { [restated] } else { [field, restated] }
+  expect forwarded(sender, "old", [field]) == expected
 }
 
 test "a pass-along field travels beside its translation, which is only added once" {

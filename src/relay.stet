@@ -242,21 +242,15 @@ spec fn Relay.holds_at_most(self, before: Shelf, delivered: NoticeCopy?) -> Bool
   }
 }
 
-spec fn Relay.is_faithful(self, hello: Hello, held: NoticeCopy, sent: NoticeCopy) -> Bool {
-  hop = Hop {
-    sender: @abilities,
-    is_author: @authored.has(held.notice),
-    receiver: hello.understood,
-  }
-
-  hop.is_faithful(held, sent)
+spec fn Relay.hop(self, hello: Hello, held: NoticeCopy) -> Hop {
+  Hop { sender: @abilities, is_author: @authored.has(held.notice), receiver: hello.understood }
 }
 
 spec fn Relay.is_offer_of(self, held: NoticeCopy, packet: Packet) -> Bool {
   packet.message is :offer(offer)
     and @neighbors.get(packet.to) is some(neighbor)
     and neighbor.hello is some(hello)
-    and @is_faithful(hello, held, offer.contents)
+    and @hop(hello, held).is_faithful(held, offer.contents)
 }
 
 spec fn Relay.are_faithful(self, packets: [Packet]) -> Bool {
@@ -268,15 +262,14 @@ spec fn Relay.are_faithful(self, packets: [Packet]) -> Bool {
 }
 
 // The only excuses for not offering a copy: the neighbor hasn't said hello, one end can't
-// understand the copy as it is, or the neighbor has confirmed all that it would get.
+// understand the copy even with a translation, or the neighbor has confirmed all that it would get.
 spec fn Relay.needs_no_offer(self, to: Str, held: NoticeCopy) -> Bool {
   neighbor = @neighbors.get(to) else return true
   hello = neighbor.hello else return true
-  not knows_essentials(@abilities.understood, held.fields)
-    or not knows_essentials(hello.understood, held.fields)
-    or any sent: NoticeCopy {
-      @is_faithful(hello, held, sent) and neighbor.confirmed.covers(sent)
-    }
+  hop = @hop(hello, held)
+  not hop.can_cross(held) or any sent: NoticeCopy {
+    hop.is_faithful(held, sent) and neighbor.confirmed.covers(sent)
+  }
 }
 
 spec fn Relay.serves(self, to: Str, held: NoticeCopy, packets: [Packet]) -> Bool {

@@ -34,6 +34,13 @@ pub spec fn is_translation(rules: [Rule], field: Field, restated: Field) -> Bool
     and any steps: Steps { leads_to(rules, field, restated, steps.count) }
 }
 
+// Whether some chain of rules, however long, restates the field as one that's understood.
+pub spec fn can_translate(rules: [Rule], field: Field, understood: Set<Text>) -> Bool {
+  any restated: Field {
+    is_translation(rules, field, restated) and understood.has(restated.name)
+  }
+}
+
 // Restates the field as one that's understood, by the shortest chain of rules that does it. The
 // earlier rule wins a tie.
 pub fn translate(field: Field, rules: [Rule], understood: Set<Text>) -> Field? {
@@ -41,13 +48,25 @@ pub fn translate(field: Field, rules: [Rule], understood: Set<Text>) -> Field? {
     understood.has(restated.name) and is_translation(rules, field, restated)
   }
 
+  // An unfamiliar field is translated whenever the rules allow it.
+  claim if not understood.has(field.name) {
+    (result is not none) == can_translate(rules, field, understood)
+  }
+
   // Rules may form a cycle, so each form is only tried once.
   var forms: List<Field> = [field], tried: Size = 0
   while tried < forms.size {
     invariant every form in forms { form == field or is_translation(rules, field, form) }
+    invariant forms.has(field) and tried <= forms.size
+    invariant every form in forms { form == field or not understood.has(form.name) }
+    invariant every at in 0..tried { has_next_forms(forms, rules, forms[at]) }
 
     form = forms[tried]
-    for rule in rules {
+    spec before = forms
+    for done, rule in rules {
+      invariant before.is_prefix_of(forms)
+      invariant has_next_forms(forms, rules[..done], form)
+
       restated = rule.apply(form) else continue
       proof one_more_step(rules, field, form, rule, restated)
       if understood.has(restated.name) { return restated }
@@ -57,7 +76,45 @@ pub fn translate(field: Field, rules: [Rule], understood: Set<Text>) -> Field? {
     tried += 1
   }
 
+  proof no_other_translations(rules, field, forms)
   none
+}
+
+// Whether the list has all that one rule can make of this form.
+spec fn has_next_forms(forms: [Field], rules: [Rule], form: Field) -> Bool {
+  every rule in rules {
+    if rule.apply(form) is some(restated) { forms.has(restated) }
+  }
+}
+
+// Once no rule adds to the forms, they include every translation.
+proof fn no_other_translations(rules: [Rule], field: Field, forms: [Field]) {
+  require forms.has(field)
+  require every form in forms { has_next_forms(forms, rules, form) }
+  claim every restated: Field {
+    if is_translation(rules, field, restated) { forms.has(restated) }
+  }
+
+  prove every last: Field, steps: Steps {
+    if leads_to(rules, field, last, steps.count) { forms.has(last) }
+  } by {
+    chains_stay_inside(rules, field, forms, last, steps.count)
+  }
+}
+
+proof fn chains_stay_inside(rules: [Rule], field: Field, forms: [Field], last: Field, count: Int) {
+  require forms.has(field)
+  require every form in forms { has_next_forms(forms, rules, form) }
+  claim if leads_to(rules, field, last, count) { forms.has(last) }
+  decreases count
+
+  if count > 0 {
+    prove every before: Field {
+      if leads_to(rules, field, before, count - 1) { forms.has(before) }
+    } by {
+      chains_stay_inside(rules, field, forms, before, count - 1)
+    }
+  }
 }
 
 proof fn one_more_step(rules: [Rule], field: Field, form: Field, rule: Rule, restated: Field) {
