@@ -79,10 +79,20 @@ pub fn Relay.handle(edit self, event: Event) -> Reaction {
     every held in @held.copies(notice) { @serves(to, held, result.packets) }
   }
 
-  // Only the neighbor itself can confirm a copy.
+  // Only the neighbor itself can confirm a copy, and its word is never forgotten.
   claim every name: Text, other: NoticeCopy {
-    if @is_confirmed(name, other) {
-      (old self).is_confirmed(name, other) or event.confirms(name, other)
+    @is_confirmed(name, other)
+      == ((old self).is_confirmed(name, other) or event.confirms(name, other))
+  }
+
+  // It only confirms what it holds. Anything more would shut out a fuller copy for good.
+  claim @are_truthful(result.packets)
+
+  // Each offer that it can understand gets a receipt, even a repeated one, so that retries end.
+  claim if event is :arrival(from, :offer(offer))
+      and knows_essentials(@abilities.understood, offer.contents.fields) {
+    any packet in result.packets {
+      packet.to == from and packet.message.confirms(offer.contents)
     }
   }
 
@@ -162,7 +172,7 @@ fn Relay.confirm(edit self, from: Str, received: NoticeCopy) {
 }
 
 fn Relay.accept(edit self, arrived: NoticeCopy) -> Reaction {
-  claim @are_faithful(result.packets)
+  claim @are_faithful(result.packets) and @are_truthful(result.packets)
   claim if result.delivered is not none { @serves_all(arrived, result.packets) }
 
   if not can_act_on(arrived, @abilities.understood) { return Reaction { refused: arrived } }
@@ -172,7 +182,7 @@ fn Relay.accept(edit self, arrived: NoticeCopy) -> Reaction {
 }
 
 fn Relay.all_due(self, to: Str) -> List<Packet> {
-  claim @are_faithful(result)
+  claim @are_faithful(result) and @are_truthful(result)
 
   @hello_due(to) + @all_offers_due(to)
 }
@@ -184,13 +194,13 @@ fn Relay.hello_due(self, to: Str) -> List<Packet> {
 }
 
 fn Relay.all_offers_due(self, to: Str) -> List<Packet> {
-  claim @are_faithful(result)
+  claim @are_faithful(result) and @are_truthful(result)
 
   @held.notices().flat_map(notice => @offers_due(to, notice))
 }
 
 fn Relay.offers_due(self, to: Str, notice: Str) -> List<Packet> {
-  claim @are_faithful(result)
+  claim @are_faithful(result) and @are_truthful(result)
   claim every held in @held.copies(notice) { @serves(to, held, result) }
 
   @held.copies(notice).filter_map(held => @offer_due(to, held))
@@ -199,6 +209,7 @@ fn Relay.offers_due(self, to: Str, notice: Str) -> List<Packet> {
 // Every offer is made here. Nothing is offered to a neighbor until its hello has come.
 fn Relay.offer_due(self, to: Str, held: NoticeCopy) -> Packet? {
   claim if result is some(packet) { @is_offer_of(held, packet) and packet.to == to }
+  claim if result is some(packet) { @is_truthful(packet) }
   claim if result is none { @needs_no_offer(to, held) }
 
   neighbor = try @neighbors.get(to)
@@ -224,12 +235,27 @@ spec fn Event.brings(self, given: NoticeCopy) -> Bool {
   }
 }
 
-spec fn Event.confirms(self, name: Str, other: NoticeCopy) -> Bool {
+// Whether the message says that its sender has no use for this copy.
+spec fn Message.confirms(self, other: NoticeCopy) -> Bool {
   match self {
-    :arrival(from, :receipt(received)) => from == name and received.covers(other)
-    :arrival(from, :offer(offer)) => from == name and offer.is_held and offer.contents.covers(other)
-    else => false
+    :receipt(received) => received.covers(other)
+    :offer(offer) => offer.is_held and offer.contents.covers(other)
+    :hello(_) | :hello_receipt(_) => false
   }
+}
+
+spec fn Event.confirms(self, name: Str, other: NoticeCopy) -> Bool {
+  self is :arrival(from, message) and from == name and message.confirms(other)
+}
+
+spec fn Relay.is_truthful(self, packet: Packet) -> Bool {
+  every other: NoticeCopy {
+    if packet.message.confirms(other) { @held.covers(other) }
+  }
+}
+
+spec fn Relay.are_truthful(self, packets: [Packet]) -> Bool {
+  every packet in packets { @is_truthful(packet) }
 }
 
 spec fn Relay.is_confirmed(self, name: Str, other: NoticeCopy) -> Bool {
