@@ -79,6 +79,18 @@ pub fn Relay.handle(edit self, event: Event) -> Reaction {
     every held in @held.copies(notice) { @serves(to, held, result.packets) }
   }
 
+  // All that was waiting goes out when a link comes up, or when either end has changed.
+  claim every name, _ in @neighbors {
+    if (old self).is_reopened(name, event) { @catches_up(name, result.packets) }
+  }
+
+  // A neighbor is never forgotten.
+  claim every name: Text {
+    if (old @neighbors).has(name) or (event is :link_up(linked) and linked == name) {
+      @neighbors.has(name)
+    }
+  }
+
   // Only the neighbor itself can confirm a copy, and its word is never forgotten.
   claim every name: Text, other: NoticeCopy {
     @is_confirmed(name, other)
@@ -99,9 +111,10 @@ pub fn Relay.handle(edit self, event: Event) -> Reaction {
   // Only an upgrade changes what it understands.
   claim identical(@abilities, if event is :upgrade(new) { new } else { old @abilities })
 
-  // A relay is only the author of what it has published.
-  claim every notice in @authored {
-    (old @authored).has(notice) or (event is :publish(written) and written.notice == notice)
+  // A relay is the author of just what it has published.
+  claim every notice: Text {
+    @authored.has(notice)
+      == ((old @authored).has(notice) or (event is :publish(written) and written.notice == notice))
   }
 
   // A copy is never forgotten, unless it's for a fuller one.
@@ -183,6 +196,7 @@ fn Relay.accept(edit self, arrived: NoticeCopy) -> Reaction {
 
 fn Relay.all_due(self, to: Str) -> List<Packet> {
   claim @are_faithful(result) and @are_truthful(result)
+  claim @catches_up(to, result)
 
   @hello_due(to) + @all_offers_due(to)
 }
@@ -195,6 +209,7 @@ fn Relay.hello_due(self, to: Str) -> List<Packet> {
 
 fn Relay.all_offers_due(self, to: Str) -> List<Packet> {
   claim @are_faithful(result) and @are_truthful(result)
+  claim @catches_up(to, result)
 
   @held.notices().flat_map(notice => @offers_due(to, notice))
 }
@@ -305,4 +320,32 @@ spec fn Relay.serves(self, to: Str, held: NoticeCopy, packets: [Packet]) -> Bool
 
 spec fn Relay.serves_all(self, held: NoticeCopy, packets: [Packet]) -> Bool {
   every name, _ in @neighbors { @serves(name, held, packets) }
+}
+
+// Whether the neighbor is served with every copy of every notice that's held.
+spec fn Relay.catches_up(self, to: Str, packets: [Packet]) -> Bool {
+  every held: NoticeCopy {
+    if @held.has(held) { @serves(to, held, packets) }
+  }
+}
+
+// Whether the event may open the way to a neighbor for a copy that couldn't go before.
+spec fn Relay.is_reopened(self, name: Str, event: Event) -> Bool {
+  match event {
+    :link_up(neighbor) => neighbor == name
+    :upgrade(_) => true
+    :arrival(from, :hello(hello)) => from == name and @is_news(name, hello)
+    else => false
+  }
+}
+
+spec fn Relay.hello_from(self, name: Str) -> Hello? {
+  neighbor = try @neighbors.get(name)
+  neighbor.hello
+}
+
+// Whether this hello is newer than any that the neighbor has sent before.
+spec fn Relay.is_news(self, name: Str, hello: Hello) -> Bool {
+  known = @hello_from(name) else return true
+  hello.upgrades > known.upgrades
 }
