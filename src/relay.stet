@@ -97,7 +97,8 @@ pub fn Relay.handle(edit self, event: Event) -> Reaction {
       == ((old self).is_confirmed(name, other) or event.confirms(name, other))
   }
 
-  // It only confirms what it holds. Anything more would shut out a fuller copy for good.
+  // All that it says of itself is true. Above all, it only confirms what it holds, since anything
+  // more would shut out a fuller copy for good.
   claim @are_truthful(result.packets)
 
   // Each offer that it can understand gets a receipt, even a repeated one, so that retries end.
@@ -108,8 +109,37 @@ pub fn Relay.handle(edit self, event: Event) -> Reaction {
     }
   }
 
-  // Only an upgrade changes what it understands.
+  // Only an upgrade changes what it understands, and each one makes its hello newer.
   claim identical(@abilities, if event is :upgrade(new) { new } else { old @abilities })
+  claim @upgrades == old @upgrades + if event is :upgrade(_) { 1 } else { 0 }
+
+  // It goes by each neighbor's newest hello, in whatever order they come.
+  claim every name: Text {
+    if event is :arrival(from, :hello(hello)) and from == name and (old self).is_news(name, hello) {
+      identical(@hello_from(name), hello)
+    } else {
+      identical(@hello_from(name), (old self).hello_from(name))
+    }
+  }
+
+  // Each hello gets a receipt, and only a receipt for its own newest hello counts.
+  claim if event is :arrival(from, :hello(hello)) {
+    any packet in result.packets { packet.to == from and packet.message.answers(hello.upgrades) }
+  }
+
+  claim every name: Text {
+    @is_known_to(name) == match event {
+      :upgrade(_) => false
+      :arrival(from, message) =>
+        (old self).is_known_to(name) or (from == name and message.answers(@upgrades))
+      else => (old self).is_known_to(name)
+    }
+  }
+
+  // Until that receipt comes, it says hello at each chance.
+  claim every name, _ in @neighbors {
+    if event.calls_for_hello(name) { @greets(name, result.packets) }
+  }
 
   // A relay is the author of just what it has published.
   claim every notice: Text {
@@ -196,7 +226,7 @@ fn Relay.accept(edit self, arrived: NoticeCopy) -> Reaction {
 
 fn Relay.all_due(self, to: Str) -> List<Packet> {
   claim @are_faithful(result) and @are_truthful(result)
-  claim @catches_up(to, result)
+  claim @greets(to, result) and @catches_up(to, result)
 
   @hello_due(to) + @all_offers_due(to)
 }
@@ -264,8 +294,13 @@ spec fn Event.confirms(self, name: Str, other: NoticeCopy) -> Bool {
 }
 
 spec fn Relay.is_truthful(self, packet: Packet) -> Bool {
-  every other: NoticeCopy {
-    if packet.message.confirms(other) { @held.covers(other) }
+  match packet.message {
+    :hello(hello) =>
+      hello.upgrades == @upgrades and identical(hello.understood, @abilities.understood)
+    :hello_receipt(upgrades) => @hello_from(packet.to) is some(known) and known.upgrades >= upgrades
+    :offer(_) | :receipt(_) => every other: NoticeCopy {
+      if packet.message.confirms(other) { @held.covers(other) }
+    }
   }
 }
 
@@ -348,4 +383,25 @@ spec fn Relay.hello_from(self, name: Str) -> Hello? {
 spec fn Relay.is_news(self, name: Str, hello: Hello) -> Bool {
   known = @hello_from(name) else return true
   hello.upgrades > known.upgrades
+}
+
+spec fn Message.answers(self, upgrades: Size) -> Bool {
+  self is :hello_receipt(answered) and answered == upgrades
+}
+
+// Whether the neighbor has said that it knows what this relay understands now.
+spec fn Relay.is_known_to(self, name: Str) -> Bool {
+  @neighbors.get(name) is some(neighbor) and neighbor.knows_my_abilities
+}
+
+spec fn Event.calls_for_hello(self, name: Str) -> Bool {
+  match self {
+    :link_up(neighbor) | :timeout(neighbor, :abilities) => neighbor == name
+    :upgrade(_) => true
+    else => false
+  }
+}
+
+spec fn Relay.greets(self, to: Str, packets: [Packet]) -> Bool {
+  @is_known_to(to) or any packet in packets { packet.to == to and packet.message is :hello(_) }
 }
