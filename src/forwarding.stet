@@ -126,6 +126,16 @@ pub spec fn Hop.is_faithful(self, held: NoticeCopy, sent: NoticeCopy) -> Bool {
     })
 }
 
+// Whether the fields that are sent are just the forms of those that are held.
+pub spec fn Hop.is_made_from(self, held: [Field], sent: [Field]) -> Bool {
+  (every field in held {
+    @forms(field) is some(forms) and every form in forms { sent.has(form) }
+  })
+    and (every form in sent {
+      any field in held { @forms(field) is some(forms) and forms.has(form) }
+    })
+}
+
 // Returns the copy to send over this hop, or none if the notice has to find another way.
 pub fn Hop.adapt(self, held: NoticeCopy) -> NoticeCopy? {
   // A notice is only held back if one end can't understand it, even with a translation.
@@ -139,6 +149,9 @@ pub fn Hop.adapt(self, held: NoticeCopy) -> NoticeCopy? {
 
   claim if result is some(sent) { @is_faithful(held, sent) }
 
+  // What's sent for a field doesn't depend on the others.
+  claim if result is some(sent) { @is_made_from(held.fields, sent.fields) }
+
   if not can_act_on(held, @sender.understood) { return none }
   var fields = List<Field>()
   for at, field in held.fields {
@@ -146,6 +159,7 @@ pub fn Hop.adapt(self, held: NoticeCopy) -> NoticeCopy? {
     invariant every done in held.fields[..at] { @keeps(done, fields) }
     invariant every done in held.fields[..at] { @translates(done, fields) }
     invariant every done in held.fields[..at] { not @is_blocked_by(done) }
+    invariant @is_made_from(held.fields[..at], fields)
     invariant every form in fields {
       any source in held.fields { @may_send(source, form) }
     }
@@ -154,4 +168,13 @@ pub fn Hop.adapt(self, held: NoticeCopy) -> NoticeCopy? {
   }
 
   NoticeCopy { notice: held.notice, fields }
+}
+
+// A relay ignores a copy that one of its own covers. That costs nobody anything, since the cover
+// crosses every hop that the copy would have crossed, and still covers it on the other side.
+pub proof fn a_cover_goes_as_far(hop: Hop, cover: NoticeCopy, ignored: NoticeCopy) {
+  require cover.covers(ignored)
+  claim if hop.adapt(ignored) is some(missed) {
+    hop.adapt(cover) is some(sent) and sent.covers(missed)
+  }
 }

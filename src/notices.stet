@@ -25,6 +25,9 @@ pub fn NoticeCopy.covers(self, other: NoticeCopy) -> Bool {
     every field in other.fields { @fields.has(field) }
   }
 
+  // A copy with the same fields is covered, in any order, or duplicates would flood forever.
+  claim if @notice == other.notice and Set.of(@fields) == Set.of(other.fields) { result }
+
   @notice == other.notice
     and other.fields.all(field => @fields.has(field))
     and @fields.all(field => field.kind != :essential or other.fields.has(field))

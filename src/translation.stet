@@ -29,6 +29,7 @@ pub spec fn leads_to(rules: [Rule], first: Field, last: Field, count: Int) -> Bo
 
 // Whether the rules allow one field to be sent for the other.
 pub spec fn is_translation(rules: [Rule], field: Field, restated: Field) -> Bool {
+  opaque  // Few proofs need the chain, and it slows the rest down.
   restated.kind == field.kind
     and restated.translated_from == field.original_name()
     and any steps: Steps { leads_to(rules, field, restated, steps.count) }
