@@ -11,6 +11,8 @@ pub data Span { first: Version, last: Version? }
 pub data Versions { spans: List<Span> }
 
 pub fn Versions.has(self, version: Version) -> Bool {
+  claim result == any span in @spans { span.first <= version <= (span.last else version) }
+
   @spans.any(span => span.first <= version and not (span.last is some(last) and version > last))
 }
 
@@ -20,13 +22,27 @@ pub data Translation { rule: Rule, known_to: Versions }
 pub data Standard { fields: Map<Text, Definition> = Map(), translations: List<Translation> = [] }
 
 pub fn Standard.abilities(self, version: Version) -> Abilities {
-  // A version understands just the fields that list it, and can't renew any other.
+  // A version understands just the fields that list it.
   claim every name: Text {
     result.understood.has(name)
       == (@fields.get(name) is some(field) and field.understood_by.has(version))
   }
 
-  claim every name in result.renewed { result.understood.has(name) and @fields[name].is_renewed }
+  // It renews just those of them that are declared so.
+  claim every name: Text {
+    result.renewed.has(name) == (result.understood.has(name) and @fields[name].is_renewed)
+  }
+
+  // It has just the rules that list it.
+  claim every translation in @translations {
+    if translation.known_to.has(version) { result.rules.has(translation.rule) }
+  }
+
+  claim every rule in result.rules {
+    any translation in @translations {
+      translation.known_to.has(version) and translation.rule == rule
+    }
+  }
 
   var understood = Set<Text>(), renewed = Set<Text>()
   for name, field in @fields {
