@@ -135,6 +135,19 @@ fn Survey.obstacles_between(
 
 // The fields of one copy that keep what's wanted from crossing a hop, and whose fault that is.
 fn blames(hop: Hop, from: Str, to: Str, held: NoticeCopy, wanted: Field?) -> List<Blame> {
+  // Whenever what's wanted can't cross, someone is named.
+  claim if supplies(held, wanted) and result.is_empty() {
+    hop.can_cross(held)
+      and (wanted is none or (wanted is some(field) and passes_intact(hop, field)))
+  }
+
+  // Nobody is named except for a field of this copy, which that relay really can't handle.
+  claim every blame in result {
+    any field in held.fields {
+      field.name == blame.field and is_fair(blame, hop, from, to, field)
+    }
+  }
+
   held.fields.filter_map(field => {
     if stops(field, hop.sender.understood) {
       return Blame { relay: from, field: field.name, effect: :withholds }
@@ -155,4 +168,25 @@ fn blames(hop: Hop, from: Str, to: Str, held: NoticeCopy, wanted: Field?) -> Lis
 
     none
   })
+}
+
+spec fn passes_intact(hop: Hop, field: Field) -> Bool {
+  match field.kind {
+    :essential => hop.receiver.has(field.name)
+    :pass_along => true
+    :one_hop => hop.may_leave(field)
+  }
+}
+
+spec fn is_fair(blame: Blame, hop: Hop, from: Str, to: Str, field: Field) -> Bool {
+  is_essential = field.kind == :essential
+  match blame.effect {
+    :blocks => blame.relay == to and hop.is_blocked_by(field)
+    :withholds => blame.relay == from and is_essential and not hop.sender.understood.has(field.name)
+    :takes_translation => blame.relay == to
+      and is_essential
+      and not hop.receiver.has(field.name)
+      and not hop.is_blocked_by(field)
+    :drops => blame.relay == from and field.kind == :one_hop and not hop.may_leave(field)
+  }
 }
