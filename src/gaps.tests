@@ -1,13 +1,16 @@
 import random
 import ./network { run }
 import ./scenario { Tick, parse }
-import ./worlds { changing_world }
+import ./worlds { World, WorldNotice, changing_world }
 
-// The gaps of a scenario's first notice.
-fn gaps_of(scenario: Scenario, outcome: Outcome) -> List<Gap> {
-  step = scenario.steps.first_where(step => step.change is :send(_, _)) else panic("no notice")
-  :send(author, written) = step.change else panic("not a notice")
-  Survey(scenario, outcome).gaps(Coverage { scenario, outcome, author, written })
+fn gaps_of(scenario: Scenario, outcome: Outcome, notice: Str) -> List<Gap> {
+  for step in scenario.steps {
+    :send(author, written) = step.change else continue
+    if written.notice != notice { continue }
+    return Survey(scenario, outcome).gaps(Coverage { scenario, outcome, author, written })
+  }
+
+  panic("no such notice")
 }
 
 const chain = """
@@ -25,7 +28,7 @@ const chain = """
 
 fn chain_gaps(lines: Str, until: Tick? = none) -> List<Gap> {
   scenario = parse("{chain}\n{lines}")
-  gaps_of(scenario, run(scenario, 1, until, (_, _) => {}))
+  gaps_of(scenario, run(scenario, 1, until, (_, _) => {}), "flood")
 }
 
 fn mill(field: Str, effect: Effect) -> Obstacle {
@@ -72,6 +75,30 @@ test "no relay is blamed for a cut link, a lack of time or a lack of links" {
     == [Gap { field: none, relays: ["isle"], obstacles: [] }]
 }
 
+fn check_gaps(world: World, notice: WorldNotice, outcome: Outcome, gaps: [Gap]) {
+  for n in 0..world.versions.size {
+    got = outcome.delivered("r{n}", notice.name)
+    var missed = List<Text?>()
+    if got.is_empty() { missed.push(none) }
+    for field in notice.written {
+      if got.is_empty() or got.any(delivery => delivery.contents.fields.has(field)) { continue }
+      if world.is_meant_for(notice, field, n) { missed.push(field.name) }
+    }
+
+    own_gaps = gaps.filter(gap => gap.relays.has("r{n}"))
+    expect own_gaps.map(gap => gap.field) == missed
+    expect own_gaps.all(gap => gap.obstacles.is_empty() != world.has_route(notice.author, n))
+  }
+
+  for obstacle in gaps.flat_map(gap => gap.obstacles) {
+    match obstacle {
+      :old_relay(blame) => expect not world.understands(outcome.versions[blame.relay], blame.field)
+      :cut(link) => expect outcome.cut_links.has(link)
+      :under_way(_) => expect not outcome.is_settled
+    }
+  }
+}
+
 test "all that's missed is accounted for once, and nobody is blamed for what it understands" (
   seed: Int,
 ) {
@@ -82,31 +109,14 @@ test "all that's missed is accounted for once, and nobody is blamed for what it 
     scenario = parse(world.text)
     outcome =
       run(scenario, seed, if rng.chance(0.3) { rng.between(10, 40) } else { none }, (_, _) => {})
-    gaps = gaps_of(scenario, outcome)
-    for n in 1..world.versions.size {
-      got = outcome.delivered("r{n}", "flood")
-      var missed = List<Text?>()
-      if got.is_empty() { missed.push(none) }
-      for field in world.written {
-        if got.is_empty() or got.any(delivery => delivery.contents.fields.has(field)) { continue }
-        is_meant = field.kind != :one_hop
-          or world.renews(worlds.newest, field.name)
-          or world.links.has((0, n))
-        if is_meant { missed.push(field.name) }
+    for notice in world.notices {
+      // A run that's stopped early may not have come to this notice.
+      if outcome.delivered("r{notice.author}", notice.name).is_empty() {
+        expect not outcome.is_settled
+        continue
       }
 
-      own_gaps = gaps.filter(gap => gap.relays.has("r{n}"))
-      expect own_gaps.map(gap => gap.field) == missed
-      expect own_gaps.all(gap => gap.obstacles.is_empty() != world.has_route_to(n))
-    }
-
-    for obstacle in gaps.flat_map(gap => gap.obstacles) {
-      match obstacle {
-        :old_relay(blame) =>
-          expect not world.understands(outcome.versions[blame.relay], blame.field)
-        :cut(link) => expect outcome.cut_links.has(link)
-        :under_way(_) => expect not outcome.is_settled
-      }
+      check_gaps(world, notice, outcome, gaps_of(scenario, outcome, notice.name))
     }
   }
 }

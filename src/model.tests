@@ -1,9 +1,9 @@
 // Whole runs, against a plain model that has no messages and no losses, and never discards a copy.
 import random
 import ./network { Outcome, run }
-import ./notices { Field }
+import ./notices { Field, NoticeCopy }
 import ./scenario { ends, parse }
-import ./worlds { World, changing_world, steady_world }
+import ./worlds { World, WorldNotice, changing_world, number_of, steady_world }
 
 const worlds_per_seed = 10
 
@@ -39,12 +39,15 @@ fn model_translation(world: World, from: Int, to: Int, field: Field) -> Field? {
 }
 
 // What a relay on the version `from` sends to one on the version `to`.
-fn model_hop(world: World, from: Int, to: Int, is_author: Bool, held: [Field]) -> List<Field>? {
+// `own` has the fields that the sender wrote itself.
+fn model_hop(world: World, from: Int, to: Int, own: [Field], held: [Field]) -> List<Field>? {
   if not can_act(world, from, held) { return none }
   var sent = Set<Field>()
   for field in held {
-    is_own = is_author and world.written.has(field)
-    if field.kind == :one_hop and not is_own and not world.renews(from, field.name) { continue }
+    if field.kind == :one_hop and not own.has(field) and not world.renews(from, field.name) {
+      continue
+    }
+
     is_familiar = world.understands(to, field.name)
     if is_familiar or field.kind != :essential { sent.add(field) }
     if is_familiar { continue }
@@ -57,15 +60,20 @@ fn model_hop(world: World, from: Int, to: Int, is_author: Bool, held: [Field]) -
   sent.keys().sorted_by(field => "{field}")
 }
 
+fn WorldNotice.written_by(self, relay: Int) -> [Field] {
+  if relay == @author { @written } else { [] }
+}
+
 // Every copy that each relay can get.
-fn model_copies(world: World) -> List<List<List<Field>>> {
+fn model_copies(world: World, notice: WorldNotice) -> List<List<List<Field>>> {
   var copies = List.filled(world.versions.size, List<List<Field>>())
-  copies[0].push(world.written)
+  copies[notice.author].push(notice.written)
   loop {
     before = copy copies
     for (a, b) in world.hops() {
       for held in before[a] {
-        sent = model_hop(world, world.versions[a], world.versions[b], a == 0, held) else continue
+        sent = model_hop(world, world.versions[a], world.versions[b], notice.written_by(a), held)
+          else continue
         copies[b].push_unique(sent)
       }
     }
@@ -74,8 +82,8 @@ fn model_copies(world: World) -> List<List<List<Field>>> {
   }
 }
 
-fn delivered(outcome: Outcome, relay: Int) -> List<List<Field>> {
-  outcome.delivered("r{relay}", "flood").map(delivery => delivery.contents.fields)
+fn delivered(outcome: Outcome, relay: Int, notice: WorldNotice) -> List<List<Field>> {
+  outcome.delivered("r{relay}", notice.name).map(delivery => delivery.contents.fields)
 }
 
 fn is_within(fields: [Field], copies: [List<Field>]) -> Bool {
@@ -88,17 +96,21 @@ test "losses and delays never change what each relay gets in the end" (seed: Int
   for _ in 0..worlds_per_seed {
     world = steady_world(edit rng)
     outcome = run(parse(world.text), seed, none, (_, _) => {})
-    for relay, possible in model_copies(world) {
-      got = delivered(outcome, relay)
-      expect possible.all(fields => is_within(fields, got))
-      expect got.all(fields => possible.any(other => Set.of(other) == Set.of(fields)))
+    for notice in world.notices {
+      for relay, possible in model_copies(world, notice) {
+        got = delivered(outcome, relay, notice)
+        expect possible.all(fields => is_within(fields, got))
+        expect got.all(fields => possible.any(other => Set.of(other) == Set.of(fields)))
+      }
     }
   }
 }
 
-fn check_delivery(world: World, relay: Str, version: Int, fields: [Field]) {
+fn check_delivery(world: World, relay: Int, version: Int, contents: NoticeCopy) {
+  notice = world.notices[number_of(contents.notice)]
+  fields = contents.fields
   expect can_act(world, version, fields)
-  for field in world.written {
+  for field in notice.written {
     if field.kind == :pass_along { expect fields.has(field) }
     if field.kind == :essential {
       expect fields.any(
@@ -107,10 +119,19 @@ fn check_delivery(world: World, relay: Str, version: Int, fields: [Field]) {
     }
   }
 
-  is_near = relay == "r0" or world.links.any(((a, b)) => a == 0 and "r{b}" == relay)
   for field in fields.filter(field => field.translated_from is none) {
-    expect world.written.has(field)
-    expect field.kind != :one_hop or is_near or world.renews(worlds.newest, field.name)
+    expect notice.written.has(field) and world.is_meant_for(notice, field, relay)
+  }
+}
+
+fn check_nothing_unsent(world: World, notice: WorldNotice, versions: [Int], outcome: Outcome) {
+  expect delivered(outcome, notice.author, notice).first() == notice.written
+  for (a, b) in world.hops() {
+    if outcome.cut_links.has(ends("r{a}", "r{b}")) { continue }
+    for held in delivered(outcome, a, notice) {
+      sent = model_hop(world, versions[a], versions[b], notice.written_by(a), held) else continue
+      expect is_within(sent, delivered(outcome, b, notice))
+    }
   }
 }
 
@@ -119,20 +140,14 @@ test "the rules hold through upgrades, rollbacks and cuts, and nothing is left u
   var rng = random.new(seed)
   for _ in 0..worlds_per_seed {
     world = changing_world(edit rng)
-    var versions =
-      Map.of_pairs(List.filled_by(world.versions.size, n => ("r{n}", world.versions[n])))
+    var versions = copy world.versions
     outcome = run(parse(world.text), seed, none, (_, happening) => match happening {
-      :changed(:upgrade(relay, version)) => versions[relay] = version
-      :delivered(relay, contents) => check_delivery(world, relay, versions[relay], contents.fields)
+      :changed(:upgrade(relay, version)) => versions[number_of(relay)] = version
+      :delivered(relay, contents) =>
+        check_delivery(world, number_of(relay), versions[number_of(relay)], contents)
       else => {}
     })
 
-    for (a, b) in world.hops() {
-      if outcome.cut_links.has(ends("r{a}", "r{b}")) { continue }
-      for held in delivered(outcome, a) {
-        sent = model_hop(world, versions["r{a}"], versions["r{b}"], a == 0, held) else continue
-        expect is_within(sent, delivered(outcome, b))
-      }
-    }
+    for notice in world.notices { check_nothing_unsent(world, notice, versions, outcome) }
   }
 }

@@ -2,30 +2,32 @@
 import random { Rng }
 import ./notices { Field, Kind }
 
-// The author, r0, starts on this version, which understands every field.
-pub const newest = 4
+// Any version may lack any field or rule, so even the newest may have retired some.
+const newest = 4
 
 pub data WorldField { name: Text, kind: Kind, versions: List<Int>, is_renewed: Bool }
 
 // With `only`, the rule turns that value into "z". Without it, the rule keeps any value.
 pub data WorldRule { from: Text, to: Text, versions: List<Int>, only: Text? }
 
+pub data WorldNotice { name: Text, author: Int, written: List<Field> }
+
 pub data World {
   fields: List<WorldField> = [],
   rules: List<WorldRule> = [],
-  versions: List<Int> = [],  // of r0, r1 and so on
+  versions: List<Int> = [],  // that r0, r1 and so on start on
   links: List<(Int, Int)> = [],
-  written: List<Field> = [],
+  notices: List<WorldNotice> = [],
   text: Text = "",
 }
 
 fn some_versions(edit rng: Rng) -> List<Int> {
-  var versions = List<Int>()
-  for version in 1..newest {
-    if rng.chance(0.6) { versions.push(version) }
+  var versions: List<Int> = [rng.between(1, newest)]
+  for version in 1..=newest {
+    if rng.chance(0.6) { versions.push_unique(version) }
   }
 
-  versions + [newest]
+  versions
 }
 
 fn listed(versions: [Int]) -> Text { versions.map(version => "{version}").join(",") }
@@ -46,9 +48,6 @@ fn World.add_field(edit self, edit rng: Rng, name: Str, kind: Kind) {
   }
 
   @fields.push(field)
-  if rng.chance(0.5) {
-    @written.push(Field { name, kind, value: if rng.chance(0.7) { ['a'] } else { ['b'] } })
-  }
 }
 
 fn World.maybe_add_rule(edit self, edit rng: Rng, from: Str, to: Str) {
@@ -65,15 +64,14 @@ fn World.maybe_add_rule(edit self, edit rng: Rng, from: Str, to: Str) {
   @rules.push(rule)
 }
 
-// A world in which r0 sends the notice "flood" at tick 10, and nothing changes.
-pub fn steady_world(edit rng: Rng) -> World {
+fn world_without_steps(edit rng: Rng) -> World {
   var world = World {}
   for kind in Kind.all {
     for n in 0..3 { world.add_field(edit rng, "{kind.name}{n}", kind) }
   }
 
   for relay in 0..rng.between(2, 7) {
-    world.versions.push(if relay == 0 { newest } else { rng.between(1, newest) })
+    world.versions.push(rng.between(1, newest))
     world.text.add("relay r{relay} version {world.versions[relay]}\n")
     for other in 0..relay {
       if rng.chance(0.5) { continue }
@@ -82,27 +80,61 @@ pub fn steady_world(edit rng: Rng) -> World {
     }
   }
 
-  fields = world.written.map(field => "{field.name}=\"{field.value.utf8_lossy()}\"")
-  world.text.add("at 10 send flood from r0 {fields.join(" ")}\n")
   world
 }
 
-// The same, with upgrades, rollbacks, cuts and mends while the notice spreads.
+// Any relay writes a notice, with some of the fields that it understands by then, in any order.
+fn World.add_notice(edit self, edit rng: Rng, at: Int, versions: [Int]) {
+  author = rng.below(versions.size)
+  var written = List<Field>()
+  for field in @fields {
+    if not field.versions.has(versions[author]) or rng.chance(0.4) { continue }
+    value: List<u8> = if rng.chance(0.7) { ['a'] } else { ['b'] }
+    written.push(Field { name: field.name, kind: field.kind, value })
+  }
+
+  rng.shuffle(edit written)
+  name = "n{@notices.size}"
+  fields = written.map(field => "{field.name}=\"{field.value.utf8_lossy()}\"")
+  @text.add("at {at} send {name} from r{author} {fields.join(" ")}\n")
+  @notices.push(WorldNotice { name, author, written })
+}
+
+// A world in which up to three notices spread at about the same time, and nothing changes.
+pub fn steady_world(edit rng: Rng) -> World {
+  var world = world_without_steps(edit rng)
+  for _ in 0..rng.between(1, 3) { world.add_notice(edit rng, rng.below(15), world.versions) }
+  world
+}
+
+// The same, with upgrades, rollbacks, cuts and mends before, between and after the notices.
 pub fn changing_world(edit rng: Rng) -> World {
-  var world = steady_world(edit rng)
+  var world = world_without_steps(edit rng), versions = copy world.versions, at = 0
+  for _ in 0..rng.between(1, 3) {
+    at = world.add_changes(edit rng, at, edit versions)
+    world.add_notice(edit rng, at, versions)
+  }
+
+  _ = world.add_changes(edit rng, at, edit versions)
+  world
+}
+
+// Adds changes from the tick `start` on, several of which may share a tick. Returns the last tick.
+fn World.add_changes(edit self, edit rng: Rng, start: Int, edit versions: List<Int>) -> Int {
+  var at = start
   for _ in 0..rng.below(10) {
-    at = rng.between(10, 50)
-    if rng.chance(0.4) and rng.choice(world.links) is some((a, b)) {
-      world.text.add("at {at} cut r{a} r{b}\n")
-      if rng.chance(0.7) { world.text.add("at {at + rng.below(20)} mend r{a} r{b}\n") }
+    at += rng.below(8)
+    if rng.chance(0.4) and rng.choice(@links) is some((a, b)) {
+      @text.add("at {at} cut r{a} r{b}\n")
+      if rng.chance(0.7) { @text.add("at {at + rng.below(20)} mend r{a} r{b}\n") }
     } else {
-      world.text.add(
-        "at {at} upgrade r{rng.below(world.versions.size)} to {rng.between(1, newest)}\n"
-      )
+      relay = rng.below(versions.size)
+      versions[relay] = rng.between(1, newest)
+      @text.add("at {at} upgrade r{relay} to {versions[relay]}\n")
     }
   }
 
-  world
+  at
 }
 
 pub fn World.understands(self, version: Int, name: Str) -> Bool {
@@ -116,14 +148,24 @@ pub fn World.renews(self, version: Int, name: Str) -> Bool {
 // Each link, in both directions.
 pub fn World.hops(self) -> List<(Int, Int)> { @links + @links.map(((a, b)) => (b, a)) }
 
-// Whether links join the author to this relay.
-pub fn World.has_route_to(self, relay: Int) -> Bool {
-  var reached: List<Int> = [0]
+// Whether a field is meant to reach this relay, if every relay on the way understands it.
+pub fn World.is_meant_for(self, notice: WorldNotice, field: Field, relay: Int) -> Bool {
+  field.kind != :one_hop
+    or @fields.any(defined => defined.name == field.name and defined.is_renewed)
+    or relay == notice.author
+    or @hops().has((notice.author, relay))
+}
+
+pub fn World.has_route(self, from: Int, to: Int) -> Bool {
+  var reached: List<Int> = [from]
   for _ in @versions {
     for (a, b) in @hops() {
       if reached.has(a) { reached.push_unique(b) }
     }
   }
 
-  reached.has(relay)
+  reached.has(to)
 }
+
+// The number in a name such as r2 or n0.
+pub fn number_of(name: Str) -> Int { name[1..].to_int() else panic("not a world's name") }
