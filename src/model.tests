@@ -12,22 +12,20 @@ fn can_act(world: World, version: Int, fields: [Field]) -> Bool {
 }
 
 // Tries every chain of one rule, then every chain of two, and so on. There are three fields of a
-// kind, with two values each, so a longer chain than these would go in a circle.
+// kind, with three values each, so a longer chain than these would go in a circle.
 fn model_translation(world: World, from: Int, to: Int, field: Field) -> Field? {
   var forms: List<Field> = [
     Field { ..field, translated_from: field.translated_from else field.name },
   ]
-  for _ in 0..6 {
+  for _ in 0..9 {
     var next = List<Field>()
     for form in forms {
       for rule in world.rules {
         if rule.from != form.name or not rule.versions.has(from) { continue }
-        if rule.only is some(value) and value.bytes != form.value { continue }
-        next.push(Field {
-          ..form,
-          name: rule.to,
-          value: if rule.only is none { form.value } else { ['z'] },
-        })
+        if rule.pairs.is_empty() { next.push_unique(Field { ..form, name: rule.to }) }
+        for (listed, value) in rule.pairs {
+          if listed == form.value { next.push_unique(Field { ..form, name: rule.to, value }) }
+        }
       }
     }
 
@@ -150,4 +148,41 @@ test "the rules hold through upgrades, rollbacks and cuts, and nothing is left u
 
     for notice in world.notices { check_nothing_unsent(world, notice, versions, outcome) }
   }
+}
+
+// If the generator stopped making the hard cases, the tests above would pass without trying them.
+test "the generated worlds have the hard cases" {
+  set_time_limit(120s)
+  var rng = random.new(1), seen = Set<Text>()
+  for _ in 0..200 {
+    world = changing_world(edit rng)
+    outcome = run(parse(world.text), 1, none, (_, happening) => if happening is :refused(_, _) {
+      seen.add("a refusal")
+    })
+
+    for notice in world.notices {
+      for relay in 0..world.versions.size {
+        got = delivered(outcome, relay, notice)
+        if got.is_empty() and world.has_route(notice.author, relay) { seen.add("a blocked relay") }
+        if got.size > 2 { seen.add("three copies") }
+        for form in got.flat_map(fields => copy fields) {
+          original = form.translated_from else continue
+          if form.value.size > 100 { seen.add("a long {form.kind.word} translation") }
+          if not world.rules.any(rule => rule.from == original and rule.to == form.name) {
+            seen.add("a chain of rules")
+          }
+        }
+      }
+    }
+  }
+
+  expect seen.keys().sorted() == [
+    "a blocked relay",
+    "a chain of rules",
+    "a long essential translation",
+    "a long one-hop translation",
+    "a long pass-along translation",
+    "a refusal",
+    "three copies",
+  ]
 }

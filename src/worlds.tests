@@ -1,4 +1,5 @@
 // Random small scenarios, kept as plain data for a model to read, and written out for the program.
+import codec
 import random { Rng }
 import ./notices { Field, Kind }
 
@@ -7,12 +8,13 @@ const newest = 4
 
 pub data WorldField { name: Text, kind: Kind, versions: List<Int>, is_renewed: Bool }
 
-// With `only`, the rule turns that value into "z". Without it, the rule keeps any value.
-pub data WorldRule { from: Text, to: Text, versions: List<Int>, only: Text? }
+// With no pairs of values, the rule keeps any value.
+pub data WorldRule { from: Text, to: Text, versions: List<Int>, pairs: List<(List<u8>, List<u8>)> }
 
 pub data WorldNotice { name: Text, author: Int, written: List<Field> }
 
 pub data World {
+  values: List<List<u8>>,  // all that its notices and rules use, which are few so that they meet
   fields: List<WorldField> = [],
   rules: List<WorldRule> = [],
   versions: List<Int> = [],  // that r0, r1 and so on start on
@@ -30,6 +32,16 @@ fn some_versions(edit rng: Rng) -> List<Int> {
   versions
 }
 
+// Any bytes, from none to a few hundred. Two of the values only differ at the very end.
+fn some_values(edit rng: Rng) -> List<List<u8>> {
+  stem = rng.bytes(rng.below(if rng.chance(0.2) { 400 } else { 30 }))
+  [stem + [0], stem + [0xff], rng.bytes(rng.below(3))]
+}
+
+fn World.some_value(self, edit rng: Rng) -> List<u8> { @values[rng.below(@values.size)] }
+
+fn in_hex(value: [u8]) -> Text { "0x{codec.hex(value)}" }
+
 fn listed(versions: [Int]) -> Text { versions.map(version => "{version}").join(",") }
 
 fn World.add_field(edit self, edit rng: Rng, name: Str, kind: Kind) {
@@ -43,29 +55,32 @@ fn World.add_field(edit self, edit rng: Rng, name: Str, kind: Kind) {
   ending = if field.is_renewed { " renewed" } else { "" }
   @text.add("field {name} {kind.word} versions {listed(field.versions)}{ending}\n")
   for other in @fields.filter(other => other.kind == kind) {
-    @maybe_add_rule(edit rng, name, other.name)
-    @maybe_add_rule(edit rng, other.name, name)
+    @add_rules(edit rng, name, other.name)
+    @add_rules(edit rng, other.name, name)
   }
 
   @fields.push(field)
 }
 
-fn World.maybe_add_rule(edit self, edit rng: Rng, from: Str, to: Str) {
-  if rng.chance(0.6) { return }
-  rule = WorldRule {
-    from,
-    to,
-    versions: some_versions(edit rng),
-    only: if rng.chance(0.4) { "a" } else { none },
-  }
+// Two rules may join the same fields, for different versions or values.
+fn World.add_rules(edit self, edit rng: Rng, from: Str, to: Str) {
+  while rng.chance(0.35) {
+    var pairs = List<(List<u8>, List<u8>)>()
+    if rng.chance(0.5) {
+      for value in Set.of(@values) {
+        if rng.chance(0.6) { pairs.push((value, @some_value(edit rng))) }
+      }
+    }
 
-  values = if rule.only is some(value) { " \"{value}\"=\"z\"" } else { "" }
-  @text.add("translate {from} to {to} versions {listed(rule.versions)}{values}\n")
-  @rules.push(rule)
+    rule = WorldRule { from, to, versions: some_versions(edit rng), pairs }
+    values = pairs.map(((value, restated)) => " {in_hex(value)}={in_hex(restated)}").join("")
+    @text.add("translate {from} to {to} versions {listed(rule.versions)}{values}\n")
+    @rules.push(rule)
+  }
 }
 
 fn world_without_steps(edit rng: Rng) -> World {
-  var world = World {}
+  var world = World { values: some_values(edit rng) }
   for kind in Kind.all {
     for n in 0..3 { world.add_field(edit rng, "{kind.name}{n}", kind) }
   }
@@ -89,13 +104,12 @@ fn World.add_notice(edit self, edit rng: Rng, at: Int, versions: [Int]) {
   var written = List<Field>()
   for field in @fields {
     if not field.versions.has(versions[author]) or rng.chance(0.4) { continue }
-    value: List<u8> = if rng.chance(0.7) { ['a'] } else { ['b'] }
-    written.push(Field { name: field.name, kind: field.kind, value })
+    written.push(Field { name: field.name, kind: field.kind, value: @some_value(edit rng) })
   }
 
   rng.shuffle(edit written)
   name = "n{@notices.size}"
-  fields = written.map(field => "{field.name}=\"{field.value.utf8_lossy()}\"")
+  fields = written.map(field => "{field.name}={in_hex(field.value)}")
   @text.add("at {at} send {name} from r{author} {fields.join(" ")}\n")
   @notices.push(WorldNotice { name, author, written })
 }
