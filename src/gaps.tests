@@ -1,7 +1,8 @@
 import random
+import ./model { can_act, delivered, model_hop }
 import ./network { run }
 import ./scenario { Tick, parse }
-import ./worlds { World, WorldNotice, changing_world }
+import ./worlds { World, WorldNotice, changing_world, number_of }
 
 fn gaps_of(scenario: Scenario, outcome: Outcome, notice: Str) -> List<Gap> {
   for step in scenario.steps {
@@ -75,6 +76,70 @@ test "no relay is blamed for a cut link, a lack of time or a lack of links" {
     == [Gap { field: none, relays: ["isle"], obstacles: [] }]
 }
 
+// One notice in a generated world, at the end of a run.
+data Ending { world: read World, notice: read WorldNotice, outcome: read Outcome }
+
+fn Ending.copies_with(self, relay: Int, wanted: Field?) -> List<List<Field>> {
+  delivered(@outcome, relay, @notice).filter(held => has_wanted(held, wanted))
+}
+
+fn has_wanted(fields: [Field], wanted: Field?) -> Bool {
+  wanted is none or fields.any(field => field == wanted)
+}
+
+fn Ending.version(self, relay: Int) -> Int { @outcome.versions["r{relay}"] }
+
+fn Ending.sent(self, a: Int, b: Int, held: [Field]) -> List<Field>? {
+  model_hop(@world, @version(a), @version(b), @notice.written_by(a), held)
+}
+
+// The hops at which a route to this relay last had what's wanted.
+fn Ending.last_hops(self, relay: Int, wanted: Field?) -> List<(Int, Int)> {
+  if wanted is some(field) and not @world.goes_far(field) { return [(@notice.author, relay)] }
+  var without: List<Int> = [relay]
+  for _ in @world.versions {
+    for (a, b) in @world.hops() {
+      if without.has(b) and @copies_with(a, wanted).is_empty() { without.push_unique(a) }
+    }
+  }
+
+  @world.hops().filter(((a, b)) => without.has(b) and not without.has(a))
+}
+
+// Finds the obstacles at a hop by trying to send each field alone.
+fn Ending.obstacles(self, a: Int, b: Int, wanted: Field?) -> List<Obstacle> {
+  link = ends("r{a}", "r{b}")
+  var found = List<Obstacle>()
+  if @outcome.cut_links.has(link) { found.push(:cut(link)) }
+  copies = @copies_with(a, wanted)
+  if copies.any(held => @sent(a, b, held) is some(sent) and has_wanted(sent, wanted)) {
+    return if found.is_empty() { [:under_way(link)] } else { found }
+  }
+
+  for field in copies.flat_map(held => copy held) {
+    (relay, effect): (Int, Effect) = match @sent(a, b, [field]) {
+      none if can_act(@world, @version(a), [field]) => (b, :blocks)
+      none => (a, :withholds)
+      some(sent) if field != wanted or sent.has(field) => continue
+      some(_) if field.kind == :essential => (b, :takes_translation)
+      some(_) => (a, :drops)
+    }
+
+    found.push(:old_relay(Blame { relay: "r{relay}", field: field.name, effect }))
+  }
+
+  found
+}
+
+// Each route's obstacles are named, and no others.
+fn Ending.check_obstacles(self, gap: Gap) {
+  wanted = @notice.written.first_where(field => gap.field == field.name)
+  for relay in gap.relays {
+    expected = @last_hops(number_of(relay), wanted).flat_map(((a, b)) => @obstacles(a, b, wanted))
+    expect Set.of(gap.obstacles) == Set.of(expected)
+  }
+}
+
 fn check_gaps(world: World, notice: WorldNotice, outcome: Outcome, gaps: [Gap]) {
   for n in 0..world.versions.size {
     got = outcome.delivered("r{n}", notice.name)
@@ -90,6 +155,7 @@ fn check_gaps(world: World, notice: WorldNotice, outcome: Outcome, gaps: [Gap]) 
     expect own_gaps.all(gap => gap.obstacles.is_empty() != world.has_route(notice.author, n))
   }
 
+  for gap in gaps { Ending { world, notice, outcome }.check_obstacles(gap) }
   for obstacle in gaps.flat_map(gap => gap.obstacles) {
     match obstacle {
       :old_relay(blame) => expect not world.understands(outcome.versions[blame.relay], blame.field)

@@ -7,7 +7,7 @@ import ./worlds { World, WorldNotice, changing_world, number_of, steady_world }
 
 const worlds_per_seed = 10
 
-fn can_act(world: World, version: Int, fields: [Field]) -> Bool {
+pub fn can_act(world: World, version: Int, fields: [Field]) -> Bool {
   fields.all(field => field.kind != :essential or world.understands(version, field.name))
 }
 
@@ -38,7 +38,7 @@ fn model_translation(world: World, from: Int, to: Int, field: Field) -> Field? {
 
 // What a relay on the version `from` sends to one on the version `to`.
 // `own` has the fields that the sender wrote itself.
-fn model_hop(world: World, from: Int, to: Int, own: [Field], held: [Field]) -> List<Field>? {
+pub fn model_hop(world: World, from: Int, to: Int, own: [Field], held: [Field]) -> List<Field>? {
   if not can_act(world, from, held) { return none }
   var sent = Set<Field>()
   for field in held {
@@ -56,10 +56,6 @@ fn model_hop(world: World, from: Int, to: Int, own: [Field], held: [Field]) -> L
   }
 
   sent.keys().sorted_by(field => "{field}")
-}
-
-fn WorldNotice.written_by(self, relay: Int) -> [Field] {
-  if relay == @author { @written } else { [] }
 }
 
 // Every copy that each relay can get.
@@ -80,7 +76,7 @@ fn model_copies(world: World, notice: WorldNotice) -> List<List<List<Field>>> {
   }
 }
 
-fn delivered(outcome: Outcome, relay: Int, notice: WorldNotice) -> List<List<Field>> {
+pub fn delivered(outcome: Outcome, relay: Int, notice: WorldNotice) -> List<List<Field>> {
   outcome.delivered("r{relay}", notice.name).map(delivery => delivery.contents.fields)
 }
 

@@ -13,6 +13,10 @@ pub data WorldRule { from: Text, to: Text, versions: List<Int>, pairs: List<(Lis
 
 pub data WorldNotice { name: Text, author: Int, written: List<Field> }
 
+pub fn WorldNotice.written_by(self, relay: Int) -> [Field] {
+  if relay == @author { @written } else { [] }
+}
+
 pub data World {
   values: List<List<u8>>,  // all that its notices and rules use, which are few so that they meet
   fields: List<WorldField> = [],
@@ -162,12 +166,14 @@ pub fn World.renews(self, version: Int, name: Str) -> Bool {
 // Each link, in both directions.
 pub fn World.hops(self) -> List<(Int, Int)> { @links + @links.map(((a, b)) => (b, a)) }
 
-// Whether a field is meant to reach this relay, if every relay on the way understands it.
-pub fn World.is_meant_for(self, notice: WorldNotice, field: Field, relay: Int) -> Bool {
+pub fn World.goes_far(self, field: Field) -> Bool {
   field.kind != :one_hop
     or @fields.any(defined => defined.name == field.name and defined.is_renewed)
-    or relay == notice.author
-    or @hops().has((notice.author, relay))
+}
+
+// Whether a field is meant to reach this relay, if every relay on the way understands it.
+pub fn World.is_meant_for(self, notice: WorldNotice, field: Field, relay: Int) -> Bool {
+  @goes_far(field) or relay == notice.author or @hops().has((notice.author, relay))
 }
 
 pub fn World.has_route(self, from: Int, to: Int) -> Bool {
