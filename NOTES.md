@@ -4,6 +4,9 @@
 - **Does a relay that understands a one-hop field pass it on?** The spec only says "meant for one
   hop". Here it doesn't, unless the committee declares the field `renewed`. Then each relay that
   understands the field sends it one hop more, and the first that doesn't drops it.
+- **May a one-hop field that isn't renewed be translated to one that is?** Here it may. The field
+  itself stops after its hop, but the translation is renewed like any field of that name, so the value
+  can travel further than its author meant. Refusing such a rule would prevent that.
 - **Is forwarding a way of acting on a notice?** Here it is, which is the safer reading. A relay that
   can't understand an essential field neither delivers the notice nor forwards it, so the notice has
   to be translated for that relay or go around it.

@@ -1,8 +1,8 @@
 // Whole runs, against a plain model that has no messages and no losses, and never discards a copy.
 import random
-import ./network { Outcome, run }
+import ./network { Happening, Outcome, run }
 import ./notices { Field, NoticeCopy }
-import ./scenario { ends, parse }
+import ./scenario { Ends, ends, parse }
 import ./worlds { World, WorldNotice, changing_world, number_of, steady_world }
 
 const worlds_per_seed = 10
@@ -80,8 +80,12 @@ pub fn delivered(outcome: Outcome, relay: Int, notice: WorldNotice) -> List<List
   outcome.delivered("r{relay}", notice.name).map(delivery => delivery.contents.fields)
 }
 
+// An extra essential field would keep a copy from places that these fields can reach.
 fn is_within(fields: [Field], copies: [List<Field>]) -> Bool {
-  copies.any(held => fields.all(field => held.has(field)))
+  copies.any(
+    held => fields.all(field => held.has(field))
+      and held.all(field => field.kind != :essential or fields.has(field))
+  )
 }
 
 test "losses and delays never change what each relay gets in the end" (seed: Int) {
@@ -143,6 +147,67 @@ test "the rules hold through upgrades, rollbacks and cuts, and nothing is left u
     })
 
     for notice in world.notices { check_nothing_unsent(world, notice, versions, outcome) }
+  }
+}
+
+// What an onlooker has seen of a run. The lists have an item for each relay.
+data History {
+  versions: List<List<Int>>,  // all that it has been on, with the present one last
+  held: List<List<NoticeCopy>>,
+  given: List<List<NoticeCopy>>,  // what it has written or been offered
+  cut_links: Set<Ends> = Set(),
+}
+
+fn History.observe(edit self, world: World, happening: Happening) {
+  match happening {
+    :changed(:send(author, written)) => @given[number_of(author)].push(written)
+    :changed(:upgrade(relay, version)) => @versions[number_of(relay)].push(version)
+    :changed(:cut(link)) => @cut_links.add(link)
+    :changed(:mend(link)) => _ = @cut_links.swap_remove(link)
+    :sent(from, packet) => {
+      (a, b) = (number_of(from), number_of(packet.to))
+      expect world.hops().has((a, b)) and not @cut_links.has(ends(from, packet.to))
+      :offer(offer) = packet.message else return
+      expect @explains(world, a, b, offer.contents)
+      @given[b].push_unique(offer.contents)
+    }
+    :delivered(relay, contents) => {
+      expect @given[number_of(relay)].has(contents) and not @held[number_of(relay)].has(contents)
+      @held[number_of(relay)].push(contents)
+    }
+    :lost(_, _) | :refused(_, _) => {}
+  }
+}
+
+// Whether the model would make this offer. The sender may not have heard of the receiver's
+// upgrades.
+fn History.explains(self, world: World, a: Int, b: Int, offered: NoticeCopy) -> Bool {
+  own = world.notices[number_of(offered.notice)].written_by(a)
+  from = @versions[a].last() else panic("a relay always has a version")
+  @held[a].any(
+    held => held.notice == offered.notice
+      and @versions[b].any(
+        to => model_hop(world, from, to, own, held.fields) is some(sent)
+          and Set.of(sent) == Set.of(offered.fields)
+      )
+  )
+}
+
+test "whatever changes, each copy comes over a working link, just as the model would send it" (
+  seed: Int,
+) {
+  set_time_limit(120s)
+  var rng = random.new(seed)
+  for _ in 0..worlds_per_seed {
+    world = changing_world(edit rng)
+    nothing = List.filled(world.versions.size, List<NoticeCopy>())
+    var history = History {
+      versions: world.versions.map(version => List.filled(1, version)),
+      held: nothing,
+      given: nothing,
+    }
+
+    _ = run(parse(world.text), seed, none, (_, happening) => history.observe(world, happening))
   }
 }
 

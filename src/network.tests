@@ -102,3 +102,25 @@ test "a link loses about the share that it's given" {
   outcome = outcome_of("{chain}\nlink town farm loss 30%\n{sends}")
   expect 25 <= 100 * outcome.packets_lost / outcome.packets_sent < 35
 }
+
+test "a link with no loss loses nothing, and takes every delay in its range" {
+  sends = List.filled_by(200, n => "at 20 send n{n} from town").join("\n")
+  outcome = outcome_of("{chain}\nlink town farm delay 2-5\n{sends}")
+  delays = List.filled_by(200, n => outcome.delivered("farm", "n{n}")[0].at - 20)
+  expect outcome.packets_lost == 0 and Set.of(delays).keys().sorted() == [2, 3, 4, 5]
+}
+
+// NOTES.md has this as an open question.
+test "a one-hop field that isn't renewed stops, but a renewed translation of it goes on" {
+  outcome = outcome_of("""
+    field signal one-hop versions 3+
+    translate signal to battery versions 3+
+    relay town version 3
+    relay mill version 2
+    relay farm version 3
+    link town mill
+    link mill farm
+    at 5 send flood from town signal="weak"
+    """)
+  expect outcome.copies("farm") == [flood([translated(one_hop("battery", "weak"), "signal")])]
+}
