@@ -136,9 +136,9 @@ fn Survey.obstacles_between(
 // The fields of one copy that keep what's wanted from crossing a hop, and whose fault that is.
 fn blames(hop: Hop, from: Str, to: Str, held: NoticeCopy, wanted: Field?) -> List<Blame> {
   // Whenever what's wanted can't cross, someone is named.
-  claim if supplies(held, wanted) and result.is_empty() {
-    hop.can_cross(held)
-      and (wanted is none or (wanted is some(field) and passes_intact(hop, field)))
+  claim if result.is_empty() { hop.can_cross(held) }
+  claim if result.is_empty() and wanted is some(field) and held.fields.has(field) {
+    passes_intact(hop, field)
   }
 
   // Nobody is named except for a field of this copy, which that relay really can't handle.
