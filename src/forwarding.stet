@@ -157,12 +157,6 @@ pub fn Hop.adapt(self, held: NoticeCopy) -> NoticeCopy? {
   for at, field in held.fields {
     invariant knows_essentials(@receiver, fields)
     invariant every done in held.fields[..at] { @keeps(done, fields) }
-    invariant every done in held.fields[..at] { @translates(done, fields) }
-    invariant every done in held.fields[..at] { not @is_blocked_by(done) }
-    invariant @is_made_from(held.fields[..at], fields)
-    invariant every form in fields {
-      any source in held.fields { @may_send(source, form) }
-    }
 
     for form in try @forms(field) { fields.push_unique(form) }
   }

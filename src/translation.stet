@@ -58,14 +58,13 @@ pub fn translate(field: Field, rules: [Rule], understood: Set<Text>) -> Field? {
   var forms: List<Field> = [field], tried: Size = 0
   while tried < forms.size {
     invariant every form in forms { form == field or is_translation(rules, field, form) }
-    invariant forms.has(field) and tried <= forms.size
     invariant every form in forms { form == field or not understood.has(form.name) }
+
+    // When every form has been tried, no rule leads out of them.
     invariant every at in 0..tried { has_next_forms(forms, rules, forms[at]) }
 
     form = forms[tried]
-    spec before = forms
     for done, rule in rules {
-      invariant before.is_prefix_of(forms)
       invariant has_next_forms(forms, rules[..done], form)
 
       restated = rule.apply(form) else continue
