@@ -84,18 +84,41 @@ These hold for one relay, whatever events reach it and in whatever order.
   offer one to a neighbor that can't, going by what it has learned of that neighbor.
 - A stripped copy never shuts out a fuller one. If the relay can understand a copy, and holds none
   that has all of its fields, it delivers it. It also offers it, less the one-hop fields that end
-  there, to each neighbor that it knows can understand it and that hasn't confirmed a copy as full.
-  It does so again at each timeout.
+  there, to each neighbor that it knows can understand it, as it is or translated, and that hasn't
+  confirmed a copy as full.
+- It makes those offers again at each timeout, when a link comes up, when it's upgraded, and when it
+  hears that the neighbor has been.
+- It only ignores a copy that it can understand if it holds one that's as good. That one can cross any
+  hop that the ignored copy could, and is still as good on the other side.
+- It only confirms a copy, by a receipt or in an offer, if it holds one that's as good, and it always
+  will hold one. It sends a receipt for each offer that it can understand. It only takes a neighbor to
+  have a copy on that neighbor's word.
+- Whenever a chain of its rules, of any length, turns a field that a neighbor doesn't understand into
+  one that it does, what it offers has such a translation. That goes for any value, and for any field
+  that hasn't had its hop.
 - An essential field is forwarded as it is, or translated for a neighbor that can't understand it.
   Every field that's sent was held, or follows from a held one by the relay's rules.
-- A one-hop field only leaves its author or a relay that renews it.
+- A one-hop field, or a translation of it, only leaves its author or a relay that renews that field.
+- Its hellos say just what it understands, and it repeats its newest at each timeout until that one
+  has a receipt. It answers every hello, and goes by each neighbor's newest.
 
-It's also proved that a version understands just the fields that list it.
+It's also proved that:
+- A version understands just the fields that list it, renews just those of them that are `renewed`,
+  and has just the rules that list it.
+- Given one copy and one hop, someone is blamed whenever the copy or a wanted field can't cross. The
+  blame is for a field of that copy, which the relay doesn't understand or, if it drops the field,
+  doesn't renew.
+
+The proofs stop at one relay and one hop, and cover the calls that return. They don't say that a run
+ends, or that the network gives a relay its packets, its timeouts and the right abilities.
 
 ## What's only tested
-- That a translation is found and offered whenever the rules allow one, that relays learn each other's
-  abilities, and that waiting notices go out after an upgrade or a mend.
-- That the whole network ends up with what a plain model says, whatever is lost, and keeps the rules
-  through upgrades, rollbacks and cuts. The tests generate small networks, and run one of 2,500 relays.
-- Reading scenarios, and the report, including that it accounts for all that was missed and only
-  blames a relay for a field that it doesn't understand.
+- That the shortest chain of rules wins, and then the earlier rule.
+- That the whole network settles with what a plain model says, whatever is lost, and that every offer
+  is the model's through upgrades, rollbacks and cuts. The generated networks have up to 7 relays and
+  3 notices from any author, with values of up to 400 bytes, and any version may lack any field or
+  rule. One more test runs 2,500 relays.
+- The report, on those networks: its tables, that it accounts for all that was missed, that it finds
+  the hops to blame on every route, and that a relay which drops a field is only blamed if it doesn't
+  understand it.
+- Reading scenarios, the links' losses and delays, `--trace` and the exit codes.
