@@ -98,7 +98,8 @@ These hold for one relay, whatever events reach it and in whatever order.
   that hasn't had its hop.
 - An essential field is forwarded as it is, or translated for a neighbor that can't understand it.
   Every field that's sent was held, or follows from a held one by the relay's rules.
-- A one-hop field, or a translation of it, only leaves its author or a relay that renews that field.
+- A one-hop field only leaves its author or a relay that renews it. Once a translation has been sent,
+  it counts as the field that it has become.
 - Its hellos say just what it understands, and it repeats its newest at each timeout until that one
   has a receipt. It answers every hello, and goes by each neighbor's newest.
 
