@@ -124,3 +124,9 @@ test "a one-hop field that isn't renewed stops, but a renewed translation of it 
     """)
   expect outcome.copies("farm") == [flood([translated(one_hop("battery", "weak"), "signal")])]
 }
+
+test "a run that's stopped after its last receipt has settled" {
+  lines = "{chain}\nlink town farm delay 3\nat 10 send flood from town"
+  expect not outcome_of(lines, until: 15).is_settled
+  expect outcome_of(lines, until: 16).is_settled
+}
