@@ -247,3 +247,16 @@ test "the generated worlds have the hard cases" {
     "three copies",
   ]
 }
+
+test "a run that's stopped has settled just if going on would change nothing" (seed: Int) {
+  set_time_limit(120s)
+  var rng = random.new(seed)
+  scenario = parse(changing_world(edit rng).text)
+  whole = run(scenario, seed, none, (_, _) => {})
+  for until in [rng.between(0, whole.last_tick), max(whole.last_tick - 1, 0), whole.last_tick] {
+    var seen_at = 0
+    stopped = run(scenario, seed, until, (at, _) => { seen_at = at })
+    expect seen_at <= until and stopped.last_tick <= until
+    expect if until < whole.last_tick { not stopped.is_settled } else { stopped == whole }
+  }
+}
