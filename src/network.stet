@@ -61,15 +61,15 @@ pub fn run<E>(
   observe: fn(Tick, Happening) fails E,
 ) -> Outcome {
   var network = Network(scenario, seed)
-  while network.agenda.pop(is_sooner) is some(next) {
-    if until is some(last) and next.at > last { return network.outcome }
-    network.now = next.at
-    network.perform(next.task)
+  while network.agenda.peek() is some(next) and next.at <= (until else next.at) {
+    network.advance()
     for happening in network.unreported { observe(network.now, happening) }
     network.unreported.clear()
   }
 
-  Outcome { ..network.outcome, is_settled: true }
+  var outcome = copy network.outcome
+  outcome.is_settled = network.stays_quiet()
+  outcome
 }
 
 fn Network.new(scenario: Scenario, seed: Int) -> Network {
@@ -93,8 +93,19 @@ fn Network.plan(edit self, at: Tick, take task: Task) {
   @planned_count += 1
 }
 
-fn Network.perform(edit self, task: Task) {
-  match task {
+// Runs on, to see whether anything more happens. A run may have settled with timers still on the
+// agenda, since each stays there after its receipt has come.
+fn Network.stays_quiet(edit self) -> Bool {
+  last_tick = @outcome.last_tick
+  while not @agenda.is_empty() and @outcome.last_tick == last_tick { @advance() }
+  @outcome.last_tick == last_tick
+}
+
+// Performs the soonest task.
+fn Network.advance(edit self) {
+  next = @agenda.pop(is_sooner) else panic("the agenda has a task")
+  @now = next.at
+  match next.task {
     :change(change) => @apply(change)
     :connect(link) => @connect(link)
     :arrive(from, packet) => {
