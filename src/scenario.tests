@@ -52,6 +52,14 @@ test standard_mistake {
   `translate area to zone versions 1 "a" "b"`          => "expected '='"
 }
 
+// Otherwise each relay that renews battery would send the signal's value one hop more.
+test "a one-hop field that isn't renewed can't be translated to one that is" {
+  right = "{committee}\nfield signal one-hop versions 3+"
+  expect mistake_after(right, "translate signal to battery versions 3+")
+    == "battery is renewed, so it would take signal past its one hop"
+  expect mistake_after(right, "translate battery to signal versions 3+") == "no mistake"
+}
+
 const valley = """
   {committee}
   relay town version 3
