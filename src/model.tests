@@ -117,8 +117,12 @@ fn check_delivery(world: World, relay: Int, version: Int, contents: NoticeCopy) 
     }
   }
 
-  for field in fields.filter(field => field.translated_from is none) {
-    expect notice.written.has(field) and world.is_meant_for(notice, field, relay)
+  // Nothing is made up, and no value goes further than it was meant to, under any name.
+  for form in fields {
+    field = notice.written.first_where(each => each.name == (form.translated_from else form.name))
+      else panic("the author didn't write this field")
+    expect form == field or form.translated_from is not none
+    expect world.is_meant_for(notice, field, relay)
   }
 }
 

@@ -27,7 +27,7 @@ pub type Change =
 pub data Step { at: Tick, change: Change, line: Int }
 
 pub data Scenario {
-  standard: Standard = Standard {},
+  standard: Standard = Standard.new(),
   relays: Map<Text, Version> = Map(),  // with the version that each starts on
   links: Map<Ends, Link> = Map(),
   steps: List<Step> = [],  // in order of time, and then of lines
@@ -66,7 +66,7 @@ fn Scenario.read_field(edit self, edit line: Line) {
   understood_by = line.versions()
   is_renewed = line.skip_word("renewed")
   if is_renewed and kind != :one_hop { fail line.mistake("only a one-hop field can be renewed") }
-  @standard.fields[name] = Definition { kind, understood_by, is_renewed }
+  @standard.define(name, Definition { kind, understood_by, is_renewed })
 }
 
 // translate FIELD to FIELD versions LIST [VALUE=VALUE ...]
@@ -90,7 +90,7 @@ fn Scenario.read_translation(edit self, edit line: Line) {
     rule.values[value] = line.value()
   }
 
-  @standard.translations.push(Translation { rule, known_to })
+  @standard.add_translation(Translation { rule, known_to })
 }
 
 // relay NAME version NUMBER

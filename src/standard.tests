@@ -12,14 +12,16 @@ test "spans include both ends, and may leave gaps" {
 
 test "each version gets its own fields and rules" {
   rule = Rule { from: "area", to: "zone" }
-  var standard = Standard { translations: [Translation { rule, known_to: versions(3) }] }
-  standard.fields["zone"] = Definition { kind: :essential, understood_by: versions(1, 2) }
-  standard.fields["area"] = Definition { kind: :essential, understood_by: versions(2) }
-  standard.fields["battery"] = Definition {
+  var standard = Standard.new()
+  standard.define("zone", Definition { kind: :essential, understood_by: versions(1, 2) })
+  standard.define("area", Definition { kind: :essential, understood_by: versions(2) })
+  standard.define("battery", Definition {
     kind: :one_hop,
     understood_by: versions(3),
     is_renewed: true,
-  }
+  })
+
+  standard.add_translation(Translation { rule, known_to: versions(3) })
 
   expect standard.abilities(1) == Abilities { understood: names("zone") }
   expect standard.abilities(2) == Abilities { understood: names("zone area") }
