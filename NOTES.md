@@ -4,9 +4,6 @@
 - **Does a relay that understands a one-hop field pass it on?** The spec only says "meant for one
   hop". Here it doesn't, unless the committee declares the field `renewed`. Then each relay that
   understands the field sends it one hop more, and the first that doesn't drops it.
-- **May a one-hop field that isn't renewed be translated to one that is?** Here it may. The field
-  itself stops after its hop, but the translation is renewed like any field of that name, so the value
-  can travel further than its author meant. Refusing such a rule would prevent that.
 - **Is forwarding a way of acting on a notice?** Here it is, which is the safer reading. A relay that
   can't understand an essential field neither delivers the notice nor forwards it, so the notice has
   to be translated for that relay or go around it.
@@ -18,13 +15,15 @@
 2. A relay never acts on a notice with an essential field that it can't understand.
 3. Receiving a stripped copy first never prevents a fuller copy from being forwarded.
 4. An essential field is never silently lost, and nothing is changed or added unless a rule allows it.
-5. A one-hop field never gets past a relay that doesn't renew it.
+5. A one-hop field never gets past a relay that doesn't renew it. If it isn't `renewed`, its value
+   only reaches the author's neighbors, under any name.
 6. Losses only delay a notice. In the end it gets wherever the relays' abilities let it go.
 7. The report accounts for all that a recipient missed, and only blames a relay for a field that it
    really doesn't understand.
 
 ## Other rules
 - A rule's two fields have to be of the same kind, so that none can make an essential field optional.
+- A rule from a one-hop field that isn't `renewed` to one that is, is refused.
 - A rule only runs in the direction that it's written. With a table, it only covers the listed values.
 - A relay chains its rules. The shortest chain wins, and then the earlier rule.
 - A translation never overwrites a field. If the author wrote that field too, the recipient gets both.

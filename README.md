@@ -106,6 +106,8 @@ These hold for one relay, whatever events reach it and in whatever order.
 It's also proved that:
 - A version understands just the fields that list it, renews just those of them that are `renewed`,
   and has just the rules that list it.
+- No rule in a scenario joins fields of different kinds. If a one-hop field isn't `renewed`, no version
+  renews anything that it can be translated to, by any chain of rules.
 - Given one copy and one hop, someone is blamed whenever the copy or a wanted field can't cross. The
   blame is for a field of that copy, which the relay doesn't understand or, if it drops the field,
   doesn't renew.

@@ -110,11 +110,11 @@ test "a link with no loss loses nothing, and takes every delay in its range" {
   expect outcome.packets_lost == 0 and Set.of(delays).keys().sorted() == [2, 3, 4, 5]
 }
 
-// NOTES.md has this as an open question.
-test "a one-hop field that isn't renewed stops, but a renewed translation of it goes on" {
+test "a one-hop field that isn't renewed stops after its hop, and so does its translation" {
   outcome = outcome_of("""
     field signal one-hop versions 3+
-    translate signal to battery versions 3+
+    field bars one-hop versions 2+
+    translate signal to bars versions 3+
     relay town version 3
     relay mill version 2
     relay farm version 3
@@ -122,7 +122,9 @@ test "a one-hop field that isn't renewed stops, but a renewed translation of it 
     link mill farm
     at 5 send flood from town signal="weak"
     """)
-  expect outcome.copies("farm") == [flood([translated(one_hop("battery", "weak"), "signal")])]
+  expect outcome.copies("mill")
+    == [flood([one_hop("signal", "weak"), translated(one_hop("bars", "weak"), "signal")])]
+  expect outcome.copies("farm") == [flood([])]
 }
 
 test "a run that's stopped after its last receipt has settled" {

@@ -81,6 +81,10 @@ fn Scenario.read_translation(edit self, edit line: Line) {
     fail line.mistake("{from} and {to} have to be of the same kind")
   }
 
+  if @standard.fields[to].is_renewed and not @standard.fields[from].is_renewed {
+    fail line.mistake("{to} is renewed, so it would take {from} past its one hop")
+  }
+
   known_to = line.versions()
   var rule = Rule { from, to }
   while not line.is_done() {

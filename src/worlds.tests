@@ -59,8 +59,9 @@ fn World.add_field(edit self, edit rng: Rng, name: Str, kind: Kind) {
   ending = if field.is_renewed { " renewed" } else { "" }
   @text.add("field {name} {kind.word} versions {listed(field.versions)}{ending}\n")
   for other in @fields.filter(other => other.kind == kind) {
-    @add_rules(edit rng, name, other.name)
-    @add_rules(edit rng, other.name, name)
+    // A scenario is refused if a field that isn't renewed has a translation that is.
+    if field.is_renewed or not other.is_renewed { @add_rules(edit rng, name, other.name) }
+    if other.is_renewed or not field.is_renewed { @add_rules(edit rng, other.name, name) }
   }
 
   @fields.push(field)
