@@ -32,6 +32,24 @@ test "a pass-along field is shown unread, beside its translation" {
       """
 }
 
+test "a translation is marked where the relay can't read that either" {
+  printed = report_on("""
+    field title pass-along versions 3+
+    field label pass-along versions 2+
+    translate title to label versions 3+
+    relay town version 3
+    relay mill version 2
+    relay farm version 1
+    link town mill
+    link mill farm
+    at 5 send flood from town title="Crue"
+    """)
+  expect printed.lines()[4..6] == [
+    `  mill   2        6          unread, as label="Crue"`,
+    `  farm   1        7          unread, as label="Crue" (unread)`,
+  ]
+}
+
 test "a rollback, a cut, a slow link and a relay with no links are each explained" {
   expect report_on(
     """
