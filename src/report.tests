@@ -103,13 +103,16 @@ fn model_cell(
   outcome: Outcome,
 ) -> Text {
   got = Set.of(delivered(outcome, relay, notice).flat_map(fields => copy fields))
-  forms = got
-    .filter(form => form.translated_from == field.name)
-    .map(form => "as {form.name}={value_text(form.value)}")
-  if got.has(field) {
-    is_read =
-      field.kind == :essential or world.understands(outcome.versions["r{relay}"], field.name)
-    return if is_read { "intact" } else { "unread" + forms.map(form => ", {form}").join("") }
+  readable = got.filter(
+    form => form.kind == :essential or world.understands(outcome.versions["r{relay}"], form.name)
+  )
+  if readable.has(field) { return "intact" }
+
+  // All else that it got of the field is listed, and is called unread just if it's unreadable.
+  var forms: List<Text> = if got.has(field) { ["unread"] } else { [] }
+  for form in got.filter(form => form.translated_from == field.name) {
+    shown = "as {form.name}={value_text(form.value)}"
+    forms.push(if readable.has(form) { shown } else { "{shown} (unread)" })
   }
 
   if not forms.is_empty() { return forms.join(", ") }
