@@ -52,8 +52,9 @@ gives
     Settled at tick 16. Packets: 15 sent, 1 lost.
 
 `got it at` has a tick for each copy that brought something new. `intact` means byte for byte as the
-author wrote it, and so does `unread`, where the relay can't understand the field. `-` marks a one-hop
-field that wasn't meant to come this far.
+author wrote it, and so does `unread`, where the relay can't understand the field. `as` gives a
+translation, with `(unread)` if the relay can't understand that either. `-` marks a one-hop field that
+wasn't meant to come this far.
 
 | Line | Meaning |
 |-|-|

@@ -34,9 +34,11 @@ pub fn Coverage.translations(self, relay: Str, field: Field) -> List<Field> {
   found
 }
 
-// Whether the relay understands the field on the version that it ended with.
-pub fn Coverage.understands(self, relay: Str, field: Str) -> Bool {
-  @scenario.standard.fields[field].understood_by.has(@outcome.versions[relay])
+// Whether the relay understands a field that it got, on the version that it ended with. An
+// essential one was understood when it came, even if the relay has been rolled back since.
+pub fn Coverage.can_read(self, relay: Str, field: Field) -> Bool {
+  field.kind == :essential
+    or @scenario.standard.fields[field.name].understood_by.has(@outcome.versions[relay])
 }
 
 // A one-hop field that isn't renewed is only meant for the author's neighbors.

@@ -71,12 +71,15 @@ fn recipient_table(coverage: Coverage) -> Text {
 fn cell(coverage: Coverage, relay: Str, field: Field) -> Text {
   var parts = List<Text>()
   if coverage.has_intact(relay, field) {
-    // An essential field was understood when it came, even if the relay has been rolled back since.
-    if field.kind == :essential or coverage.understands(relay, field.name) { return "intact" }
+    if coverage.can_read(relay, field) { return "intact" }
     parts.push("unread")
   }
 
-  for form in coverage.translations(relay, field) { parts.push("as {field_text(form)}") }
+  for form in coverage.translations(relay, field) {
+    note = if coverage.can_read(relay, form) { "" } else { " (unread)" }
+    parts.push("as {field_text(form)}{note}")
+  }
+
   if not parts.is_empty() { return parts.join(", ") }
   if coverage.is_meant_for(relay, field) { "missing" } else { "-" }
 }
