@@ -1,3 +1,4 @@
+import sim
 import ./samples { essential, flood, one_hop, pass_along, translated }
 import ./scenario { parse }
 
@@ -131,4 +132,21 @@ test "a run that's stopped after its last receipt has settled" {
   lines = "{chain}\nlink town farm delay 3\nat 10 send flood from town"
   expect not outcome_of(lines, until: 15).is_settled
   expect outcome_of(lines, until: 16).is_settled
+}
+
+// The bytes that a run asks for, with these lines after the committee's.
+fn bytes_to_run(lines: Str) -> Int {
+  scenario = parse("{committee}\n{lines}")
+  sim.bytes_allocated(() => {
+    _ = run(scenario, 1, none, (_, _) => {})
+  })
+}
+
+fn numbered(count: Size, pattern: Str) -> Text {
+  List.filled_by(count, n => pattern.replace("N", "{n}")).join("")
+}
+
+test "a table of 1,000 values doesn't take 100 relays 2 MB" {
+  rule = "translate area to zone versions 3+" + numbered(1000, ` "N"="north"`)
+  expect bytes_to_run("{rule}\n{numbered(100, "relay rN version 3\n")}") < 2_000_000
 }
