@@ -150,3 +150,14 @@ test "a table of 1,000 values doesn't take 100 relays 2 MB" {
   rule = "translate area to zone versions 3+" + numbered(1000, ` "N"="north"`)
   expect bytes_to_run("{rule}\n{numbered(100, "relay rN version 3\n")}") < 2_000_000
 }
+
+test "rules cost memory once, however many relays start with them or are upgraded to them" {
+  rules = each(
+    "translate area to zone versions 3+" + numbered(300, ` "N"="north"`) + "\n",
+    numbered(300, "translate area to zone versions 3+ \"N\"=\"north\"\n"),
+  )
+  relay = each("relay rN version 3\n", "relay rN version 1\nat N upgrade rN to 3\n")
+  (one, many) = (numbered(1, relay), numbered(50, relay))
+  cost_for_one = bytes_to_run(rules + one) - bytes_to_run(one)
+  expect bytes_to_run(rules + many) - bytes_to_run(many) < 2 * cost_for_one
+}
