@@ -1,6 +1,7 @@
 // A simulated network, which carries the relays' packets, loses and delays some, and keeps their
 // timers.
 import random
+import ./forwarding { Abilities }
 import ./notices { NoticeCopy }
 import ./relay { Event, Message, Packet, Relay, Topic }
 import ./scenario { Change, Ends, Scenario, Tick, ends }
@@ -43,7 +44,8 @@ fn is_sooner(a: Planned, b: Planned) -> Bool { (a.at, a.order) < (b.at, b.order)
 type Network {
   scenario: read Scenario,
   rng: random.Rng,
-  relays: Map<Text, Relay>,
+  relays: Map<Text, Relay> = Map(),
+  by_version: Map<Version, Frozen<Abilities>> = Map(),
   outcome: Outcome,
   now: Tick = 0,
   agenda: Heap<Planned> = Heap(),
@@ -73,19 +75,21 @@ pub fn run<E>(
 }
 
 fn Network.new(scenario: Scenario, seed: Int) -> Network {
-  relays = Map.of_pairs(
-    scenario.relays.map((name, version) => (copy name, Relay(scenario.standard.abilities(version))))
-  )
   var network = Network {
     scenario,
     rng: random.new(seed),
-    relays,
     outcome: Outcome { versions: scenario.relays },
   }
 
+  for name, version in scenario.relays { network.relays[name] = Relay(network.abilities(version)) }
   for link, _ in scenario.links { network.plan(0, :connect(link)) }
   for step in scenario.steps { network.plan(step.at, :change(step.change)) }
   network
+}
+
+// The relays on a version share its abilities, since its rules may have long tables.
+fn Network.abilities(edit self, version: Version) -> Frozen<Abilities> {
+  @by_version.get_or_insert_by(version, () => Frozen.of(@scenario.standard.abilities(version)))
 }
 
 fn Network.plan(edit self, at: Tick, take task: Task) {
@@ -127,7 +131,7 @@ fn Network.apply(edit self, change: Change) {
     :send(author, written) => @tell(author, :publish(written))
     :upgrade(relay, version) => {
       @outcome.versions[relay] = version
-      @tell(relay, :upgrade(@scenario.standard.abilities(version)))
+      @tell(relay, :upgrade(@abilities(version)))
     }
     :cut(link) => @outcome.cut_links.add(link)
     :mend(link) => if @outcome.cut_links.swap_remove(link) { @connect(link) }

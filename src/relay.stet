@@ -27,7 +27,7 @@ pub fn Message.topic(self) -> Topic? {
 
 pub type Event =
   | link_up(neighbor: Text)
-  | upgrade(Abilities)
+  | upgrade(Frozen<Abilities>)
   | publish(NoticeCopy)
   | arrival(neighbor: Text, message: Message)
   | timeout(neighbor: Text, topic: Topic)
@@ -45,14 +45,14 @@ type Neighbor {
 }
 
 pub type Relay {
-  pub readonly abilities: Abilities,
+  pub readonly abilities: Frozen<Abilities>,
   upgrades: Size = 0,
   neighbors: Map<Text, Neighbor> = Map(),
   held: Shelf = Shelf.new(),
   authored: Set<Text> = Set(),
 }
 
-pub fn Relay.new(abilities: Abilities) -> Relay { Relay { abilities } }
+pub fn Relay.new(abilities: Frozen<Abilities>) -> Relay { Relay { abilities } }
 
 pub fn Relay.handle(edit self, event: Event) -> Reaction {
   // A relay only delivers the copy that it was just given, and only if it understands every
@@ -179,7 +179,7 @@ pub fn Relay.handle(edit self, event: Event) -> Reaction {
 }
 
 // The new version may renew or translate fields that the old one couldn't.
-fn Relay.upgrade(edit self, abilities: Abilities) -> Reaction {
+fn Relay.upgrade(edit self, abilities: Frozen<Abilities>) -> Reaction {
   @abilities = abilities
   @upgrades += 1
   for _, edit neighbor in @neighbors { neighbor.knows_my_abilities = false }
@@ -260,7 +260,7 @@ fn Relay.offer_due(self, to: Str, held: NoticeCopy) -> Packet? {
   neighbor = try @neighbors.get(to)
   hello = try neighbor.hello
   hop = Hop {
-    sender: @abilities,
+    sender: @abilities.value,
     is_author: @authored.has(held.notice),
     receiver: hello.understood,
   }
@@ -319,7 +319,11 @@ spec fn Relay.holds_at_most(self, before: Shelf, delivered: NoticeCopy?) -> Bool
 }
 
 spec fn Relay.hop(self, hello: Hello, held: NoticeCopy) -> Hop {
-  Hop { sender: @abilities, is_author: @authored.has(held.notice), receiver: hello.understood }
+  Hop {
+    sender: @abilities.value,
+    is_author: @authored.has(held.notice),
+    receiver: hello.understood,
+  }
 }
 
 spec fn Relay.is_offer_of(self, held: NoticeCopy, packet: Packet) -> Bool {

@@ -11,7 +11,7 @@ fn hello(upgrades: Size, understood: Str) -> Message {
 fn packet(to: Str, message: Message) -> Packet { Packet { to, message } }
 
 test "a relay repeats its hello until there's a receipt" {
-  var relay = Relay(able("text"))
+  var relay = Relay(Frozen.of(able("text")))
   expect relay.handle(:link_up("mill")).packets == [packet("mill", hello(0, "text"))]
   expect relay.handle(:timeout("mill", :abilities)).packets == [packet("mill", hello(0, "text"))]
 
@@ -20,18 +20,18 @@ test "a relay repeats its hello until there's a receipt" {
 }
 
 test "an upgrade is announced, and a receipt from before it doesn't count" {
-  var relay = Relay(able("text"))
+  var relay = Relay(Frozen.of(able("text")))
   _ = relay.handle(:link_up("mill"))
   _ = relay.handle(:arrival("mill", :hello_receipt(0)))
   announcement = packet("mill", hello(1, "text area"))
-  expect relay.handle(:upgrade(able("text area"))).packets == [announcement]
+  expect relay.handle(:upgrade(Frozen.of(able("text area")))).packets == [announcement]
 
   _ = relay.handle(:arrival("mill", :hello_receipt(0)))
   expect relay.handle(:timeout("mill", :abilities)).packets == [announcement]
 }
 
 test "a late hello gets a receipt, but doesn't undo a newer one" {
-  var relay = Relay(able("text"))
+  var relay = Relay(Frozen.of(able("text")))
   _ = relay.handle(:arrival("mill", hello(1, "text area")))
   expect relay.handle(:arrival("mill", hello(0, "text"))).packets
     == [packet("mill", :hello_receipt(0))]
@@ -40,7 +40,7 @@ test "a late hello gets a receipt, but doesn't undo a newer one" {
 
 // A relay whose neighbors, "up" and "down", both understand these fields.
 fn between(abilities: Abilities, understood: Str) -> Relay {
-  var relay = Relay(abilities)
+  var relay = Relay(Frozen.of(abilities))
   for name in ["up", "down"] {
     _ = relay.handle(:arrival(name, hello(0, understood)))
     _ = relay.handle(:arrival(name, :hello_receipt(0)))
@@ -100,7 +100,8 @@ test "a notice waits for a neighbor's upgrade" {
 test "a relay that's rolled back stops forwarding what it no longer understands" {
   var relay = between(able("area"), "area")
   _ = relay.handle(:arrival("up", offer([essential("area")])))
-  expect relay.handle(:upgrade(able("text"))).packets.all(sent => sent.message is :hello(_))
+  expect relay.handle(:upgrade(Frozen.of(able("text")))).packets
+    .all(sent => sent.message is :hello(_))
   expect relay.handle(:timeout("down", :notice("flood"))).packets.is_empty()
 }
 
