@@ -69,6 +69,7 @@ pub fn run<E>(
     network.unreported.clear()
   }
 
+  if network.agenda.is_empty() { return Outcome { ..network.outcome, is_settled: true } }
   var outcome = copy network.outcome
   outcome.is_settled = network.stays_quiet()
   outcome
