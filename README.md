@@ -11,7 +11,8 @@ The command reports what each recipient got, and which relays blocked the rest.
 
 `--seed` picks the losses and delays, `--until` stops after a tick, and `--trace` first prints every
 packet and decision. With no file, it reads standard input. It exits with 0 after any report, 1 for a
-mistake in the scenario, 2 for a wrong option or an unreadable file, and 3 if output was lost.
+mistake in the scenario, 2 for a wrong option or an unreadable file, and 3 if output was lost. A
+closed pipe, as with `| head`, ends it quietly with 141.
 
 ## A scenario
 
@@ -81,8 +82,9 @@ choices that the spec left open.
 ## What's proved
 These hold for one relay, whatever events reach it and in whatever order.
 - Each copy that it forwards has every pass-along field of the copy that it took in, byte for byte.
-- It never delivers or forwards a copy with an essential field that it can't understand. Nor does it
-  offer one to a neighbor that can't, going by what it has learned of that neighbor.
+- It never delivers a copy with an essential field that it can't understand, or forwards anything from
+  one. A translation that it writes may be to a field that it has retired. It never offers an essential
+  field to a neighbor that can't understand it, going by what it has learned of that neighbor.
 - A stripped copy never shuts out a fuller one. If the relay can understand a copy, and holds none
   that has all of its fields, it delivers it. It also offers it, less the one-hop fields that end
   there, to each neighbor that it knows can understand it, as it is or translated, and that hasn't
@@ -118,6 +120,7 @@ ends, or that the network gives a relay its packets, its timeouts and the right 
 
 ## What's only tested
 - That the shortest chain of rules wins, and then the earlier rule.
+- That a relay stops offering a copy once it's confirmed, and asks for a timeout until then.
 - That the whole network settles with what a plain model says, whatever is lost, and that every offer
   is the model's through upgrades, rollbacks and cuts. The generated networks have up to 7 relays and
   3 notices from any author, with values of up to 400 bytes, and any version may lack any field or
@@ -125,4 +128,4 @@ ends, or that the network gives a relay its packets, its timeouts and the right 
 - The report, on those networks: its tables, that it accounts for all that was missed, that it finds
   the hops to blame on every route, and that a relay which drops a field is only blamed if it doesn't
   understand it.
-- Reading scenarios, the links' losses and delays, `--trace` and the exit codes.
+- Reading scenarios, the links' losses and delays, `--until`, `--trace` and the exit codes.

@@ -111,7 +111,8 @@ pub spec fn Hop.may_leave(self, one_hop: Field) -> Bool {
 // What every copy that's sent has to be, given the one that's held.
 pub spec fn Hop.is_faithful(self, held: NoticeCopy, sent: NoticeCopy) -> Bool {
   sent.notice == held.notice
-    // Neither end acts on an essential field that it can't understand.
+    // Neither end acts on an essential field that it can't understand. The sender needn't
+    // understand a translation that it writes.
     and knows_essentials(@sender.understood, held.fields)
     and knows_essentials(@receiver, sent.fields)
     // A pass-along field keeps every byte.

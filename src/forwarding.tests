@@ -51,6 +51,11 @@ test "an essential field is translated only for a neighbor that needs it" {
   expect forwarded(translator(), "other", fields) is none
 }
 
+test "a relay may translate to a field that it has retired" {
+  sender = Abilities { ..translator(), understood: names("new") }
+  expect forwarded(sender, "old", [essential("new")]) == [translated(essential("old"), "new")]
+}
+
 test "a value of any size is translated, in a field of any kind" {
   value = List.filled(each(0, 13, 256, 70_000), u8(0xff))
   field = Field { name: "new", kind: each(Kind.all), value }

@@ -81,7 +81,7 @@ pub fn Line.value(edit self) -> List<u8> {
   copy text.bytes
 }
 
-// Writes a value as a scenario would, so that no byte is hidden or can disturb a terminal.
+// Writes a value as a scenario would, so that it reads back and can't disturb a terminal.
 pub fn value_text(value: [u8]) -> Text {
   if value.utf8() is some(text)
       and not text.char_list().any(c => c == '"' or c.is_unsafe_to_print()) {
