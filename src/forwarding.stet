@@ -156,6 +156,7 @@ pub fn Hop.adapt(self, held: NoticeCopy) -> NoticeCopy? {
   if not can_act_on(held, @sender.understood) { return none }
   var fields = List<Field>()
   for at, field in held.fields {
+    // The neighbor can act on all that's been added. Without this, the proof takes a long search.
     invariant knows_essentials(@receiver, fields)
     invariant every done in held.fields[..at] { @keeps(done, fields) }
 
