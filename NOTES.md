@@ -1,26 +1,7 @@
 # Notes
 
 ## Open questions about the spec
-- **Does a relay that understands a one-hop field pass it on?** The spec only says "meant for one
-  hop". Here it doesn't, unless the committee declares the field `renewed`. Then each relay that
-  understands the field sends it one hop more, and the first that doesn't drops it.
-- **Is forwarding a way of acting on a notice?** Here it is, which is the safer reading. A relay that
-  can't understand an essential field neither delivers the notice nor forwards it, so the notice has
-  to be translated for that relay or go around it.
-- **Does an upgrade erase a relay's memory?** Here it doesn't. The relay keeps its notices, and what
-  it has learned of its neighbors.
-- **Should a relay translate for those further on, or for itself?** Here it only translates for a
-  neighbor that needs it, and only to one form. So in a chain of versions 3, 2 and 1, where 2
-  understands an essential field but only 3 has the rule, version 1 never gets the notice. Nor does a
-  rule help a relay to read what it's offered. Flooding every translation would reach more relays, for
-  more packets.
-- **Should a translation be translated back?** Here it is, if a rule allows it. So with tables that
-  lose detail, a relay can get a pass-along field intact and, beside it, the same field with another
-  value, marked as a translation. The report just says `intact`. A relay could leave that one out.
-- **How many versions may each lack a different field?** Copies aren't merged, so each such version
-  can double them. A hub with 10 such neighbors, each needing its own translation, sends 42,000 packets
-  for one notice, and each one more makes the run about 5 times as slow. Generations that only add
-  fields don't do this. Merging copies would help, but a relay would act on a copy that nobody sent.
+None.
 
 ## Rules that must always hold
 1. A field marked for passing along survives byte for byte, whether or not the relays understand it.
@@ -34,6 +15,17 @@
    really doesn't understand.
 
 ## Other rules
+- A one-hop field goes one hop, unless it's `renewed`. Then each relay that understands it sends it one
+  hop more, and the first that doesn't drops it.
+- Forwarding is a way of acting on a notice. A relay that can't understand an essential field neither
+  delivers the notice nor forwards it, so it has to be translated for that relay or go around it.
+- An upgrade keeps a relay's memory: its notices, and what it has learned of its neighbors.
+- A relay only translates for a neighbor that needs it, and only to one form. It never translates for
+  itself or for those further on. So in a chain of versions 3, 2 and 1, where 2 understands an
+  essential field but only 3 has the rule, version 1 never gets the notice.
+- A translation is translated back if a rule allows it, so that the committee sees what its rules
+  would do. With tables that lose detail, a relay can get the author's field with another value.
+- Copies aren't merged, so a relay only acts on a copy that someone sent.
 - A rule's two fields have to be of the same kind, so that none can make an essential field optional.
 - A rule from a one-hop field that isn't `renewed` to one that is, is refused.
 - A rule only runs in the direction that it's written. With a table, it only covers the listed values.

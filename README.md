@@ -76,6 +76,11 @@ A value is `"text"`, with no escapes, or hex such as `0x00ff`. A name has ASCII 
 | `pass-along` | It preserves the field. It's also sent a translation, if there is one |
 | `one-hop` | It drops the field. So does a relay that understands it, unless the field is `renewed` |
 
+A run gets slow when many versions each lack a different field. Copies aren't merged, so each such
+version can double them. A hub with 10 such neighbors, each needing its own translation, sends 42,000
+packets for one notice, and each one more makes the run about 5 times as slow. Generations that only
+add fields don't do this.
+
 The rules that a relay follows are in src/relay.stet and src/forwarding.stet. NOTES.md has the
 choices that the spec left open.
 
