@@ -50,6 +50,173 @@ test "a translation is marked where the relay can't read that either" {
   ]
 }
 
+// A generation that bridges an old field and a new one, and turns the zone back into this area.
+fn bridged(area: Str) -> Text {
+  """
+    field zone essential versions 1-2
+    field area essential versions 2+
+    translate area to zone versions 2 "riverbank"="north" "marsh"="north"
+    translate zone to area versions 2 "north"="{area}"
+    relay town version 2
+    relay mill version 1
+    relay ridge version 2
+    relay farm version 3
+    link town mill
+    link mill ridge
+    link ridge farm
+    link town farm delay 20
+    at 50 send flood from town area="riverbank"
+    """
+}
+
+test "a round trip that changes the value is shown beside intact" {
+  expect report_on(bridged("marsh")) == """
+    Notice flood, sent by town at tick 50
+      area="riverbank" (essential)
+
+      relay  version  got it at   area
+      mill   1        51          as zone="north"
+      ridge  2        52, 54, 71  intact, as area="marsh"
+      farm   3        53, 70      intact, as area="marsh"
+
+      Without area as written: mill
+        mill (version 1) doesn't understand area, so it needs a translation
+
+    Relays in the way
+      relay  version  doesn't understand  hindered
+      mill   1        area                flood
+
+    Settled at tick 93. Packets: 34 sent, 0 lost.
+
+    """
+}
+
+test "a round trip that keeps the value is left out" {
+  expect report_on(bridged("riverbank")).lines()[4..7] == [
+    `  mill   1        51          as zone="north"`,
+    `  ridge  2        52, 54, 71  intact`,
+    `  farm   3        53, 70      intact`,
+  ]
+}
+
+test "each contradiction is listed once, in the order that they came" {
+  printed = report_on("""
+    field zone essential versions 1-2,4
+    field area essential versions 2+
+    translate area to zone versions 2 "riverbank"="north"
+    translate zone to area versions 2 "north"="marsh"
+    translate zone to area versions 4 "north"="delta"
+    relay town version 2
+    relay mill version 1
+    relay ridge version 2
+    relay school version 4
+    relay farm version 3
+    link town mill
+    link town farm
+    link mill ridge
+    link mill school
+    link ridge farm
+    link school farm delay 9
+    at 50 send flood from town area="riverbank"
+    """)
+  expect printed.lines()[4..8] == [
+    `  mill    1        51              as zone="north"`,
+    `  ridge   2        52, 52, 54, 62  intact, as area="marsh", as area="delta"`,
+    `  school  4        52, 60, 62, 70  intact, as area="marsh", as area="delta"`,
+    `  farm    3        51, 53, 61      intact, as area="marsh", as area="delta"`,
+  ]
+}
+
+test "a translation can contradict another field, going by what that notice says" {
+  printed = report_on("""
+    field zone essential versions 1+
+    field area essential versions 2+
+    translate area to zone versions 2+ "riverbank"="north"
+    relay town version 2
+    relay mill version 1
+    relay ridge version 2
+    link town mill
+    link mill ridge
+    link town ridge
+    at 10 send flood from town area="riverbank" zone="south"
+    at 30 send fire from town area="riverbank" zone="north"
+    """)
+  expect printed.lines()[4..7] == [
+    `  relay  version  got it at  area                     zone`,
+    `  mill   1        11         as zone="north"          intact`,
+    `  ridge  2        11, 12     intact, as zone="north"  intact`,
+  ]
+  expect printed.lines()[15..18] == [
+    `  relay  version  got it at  area             zone`,
+    `  mill   1        31         as zone="north"  intact`,
+    `  ridge  2        31, 32     intact           intact`,
+  ]
+}
+
+test "a pass-along field's contradiction is shown beside intact" {
+  printed = report_on("""
+    field icon pass-along versions 1-2
+    field map pass-along versions 2+
+    translate map to icon versions 2 "bridge"="pin" "ford"="pin"
+    translate icon to map versions 2 "pin"="ford"
+    relay town version 2
+    relay mill version 1
+    relay ridge version 2
+    relay farm version 3
+    link town mill
+    link mill ridge
+    link ridge farm
+    at 10 send route from town map="bridge"
+    """)
+  expect printed.lines()[4..7] == [
+    `  mill   1        11, 15     unread, as icon="pin", as map="ford" (unread)`,
+    `  ridge  2        12, 14     intact, as map="ford"`,
+    `  farm   3        13         intact, as map="ford"`,
+  ]
+}
+
+test "a one-hop field's contradiction is shown beside intact" {
+  printed = report_on("""
+    field level one-hop versions 1-2 renewed
+    field battery one-hop versions 2+ renewed
+    translate battery to level versions 2 "80"="high"
+    translate level to battery versions 2 "high"="100"
+    relay town version 2
+    relay mill version 1
+    relay ridge version 2
+    relay farm version 3
+    link town mill
+    link mill ridge
+    link ridge farm
+    link town farm
+    at 10 send ping from town battery="80"
+    """)
+  expect printed.lines()[4..7] == [
+    `  mill   1        11, 15      unread, as level="high", as battery="100" (unread)`,
+    `  ridge  2        12, 12, 14  intact, as battery="100"`,
+    `  farm   3        11, 13      intact, as battery="100"`,
+  ]
+}
+
+test "a contradiction is marked where the relay can't read it" {
+  printed = report_on("""
+    field icon pass-along versions 1-2
+    field map pass-along versions 2+
+    translate map to icon versions 2 "bridge"="pin"
+    relay town version 2
+    relay mill version 1
+    relay farm version 3
+    link town mill
+    link mill farm
+    at 10 send route from town map="bridge" icon="flag"
+    """)
+  expect printed.lines()[4..7] == [
+    `  relay  version  got it at  map                             icon`,
+    `  mill   1        11         unread, as icon="pin"           intact`,
+    `  farm   3        12         intact, as icon="pin" (unread)  unread`,
+  ]
+}
+
 test "a rollback, a cut, a slow link and a relay with no links are each explained" {
   expect report_on(
     """
