@@ -219,7 +219,7 @@ test "whatever changes, each copy comes over a working link, just as the model w
 test "the generated worlds have the hard cases" {
   set_time_limit(120s)
   var rng = random.new(1), seen = Set<Text>()
-  for _ in 0..200 {
+  for _ in 0..1000 {
     world = changing_world(edit rng)
     outcome = run(parse(world.text), 1, none, (_, happening) => if happening is :refused(_, _) {
       seen.add("a refusal")
@@ -236,6 +236,14 @@ test "the generated worlds have the hard cases" {
           if not world.rules.any(rule => rule.from == original and rule.to == form.name) {
             seen.add("a chain of rules")
           }
+
+          has_original = got.any(
+            fields => fields.any(field => field.name == original and field.translated_from is none)
+          )
+          if has_original and relay != notice.author and notice.is_contradicted_by(form) {
+            how = if form.name == original { "itself" } else { "another" }
+            seen.add("an intact {form.kind.word} field that contradicts {how}")
+          }
         }
       }
     }
@@ -248,6 +256,12 @@ test "the generated worlds have the hard cases" {
     "a long one-hop translation",
     "a long pass-along translation",
     "a refusal",
+    "an intact essential field that contradicts another",
+    "an intact essential field that contradicts itself",
+    "an intact one-hop field that contradicts another",
+    "an intact one-hop field that contradicts itself",
+    "an intact pass-along field that contradicts another",
+    "an intact pass-along field that contradicts itself",
     "three copies",
   ]
 }

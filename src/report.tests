@@ -1,9 +1,10 @@
 // The example in main.tests has the usual parts of a report. These are the rarer ones.
 import random
+import ./lines { Line }
 import ./model { delivered }
 import ./network { run }
 import ./scenario { Tick, parse }
-import ./worlds { World, WorldNotice, changing_world }
+import ./worlds { World, WorldNotice, changing_world, number_of }
 
 fn report_on(text: Str, until: Tick? = none) -> Text {
   scenario = parse(text)
@@ -273,11 +274,19 @@ fn model_cell(
   readable = got.filter(
     form => form.kind == :essential or world.understands(outcome.versions["r{relay}"], form.name)
   )
-  if readable.has(field) { return "intact" }
+  is_intact = readable.has(field)
+  var forms: List<Text> = if is_intact {
+    ["intact"]
+  } else if got.has(field) {
+    ["unread"]
+  } else {
+    []
+  }
 
   // All else that it got of the field is listed, and is called unread just if it's unreadable.
-  var forms: List<Text> = if got.has(field) { ["unread"] } else { [] }
+  // Beside `intact`, that only goes for what contradicts the author.
   for form in got.filter(form => form.translated_from == field.name) {
+    if is_intact and not notice.is_contradicted_by(form) { continue }
     shown = "as {form.name}={value_text(form.value)}"
     forms.push(if readable.has(form) { shown } else { "{shown} (unread)" })
   }
@@ -356,5 +365,53 @@ test "the report says what each relay got, and prints every gap and blame" (seed
     outcome = run(scenario, seed, until, (_, _) => {})
     lines = without_layout(report(scenario, outcome))
     expect lines[..lines.size - 1] == without_layout(model_report(world, scenario, outcome))
+  }
+}
+
+// A field's name, and its bytes.
+type Value = (Text, List<u8>)
+
+// Reads back each `as NAME=VALUE` in one relay's row of one notice's table.
+fn values_in_row(printed: Str, notice: Str, relay: Str) -> List<Value> {
+  (_, some(table)) = printed.cut_text("Notice {notice},") else panic("the notice has no table")
+  row = table.lines().first_where(line => line.starts_with("  {relay} "))
+    else panic("the relay has no row")
+  row.split_text(" as ").list()[1..].map(piece => {
+    var line = Line(1, piece)
+    name = line.name("a field's name")
+    line.expect_sign("=")
+    (name, line.value())
+  })
+}
+
+// This goes by the relays' receipts, and not by the record that the report is made from. A relay
+// sends one for each copy that it can understand, even if it then ignores the copy.
+test "a row shows every contradiction that its relay got, and no value that it didn't" (seed: Int) {
+  set_time_limit(120s)
+  var rng = random.new(seed)
+  for _ in 0..10 {
+    world = changing_world(edit rng)
+    scenario = parse(world.text)
+    until: Tick? = if rng.chance(0.3) { rng.below(60) } else { none }
+    var got = Map<(Text, Int), Set<Field>>()
+    outcome = run(scenario, seed, until, (_, happening) => {
+      :sent(relay, packet) = happening else return
+      :receipt(received) = packet.message else return
+      got.get_or_insert((received.notice, number_of(relay)), Set()).extend(received.fields)
+    })
+
+    printed = report(scenario, outcome)
+    for notice in world.notices {
+      // A run that's stopped early may not have come to this notice.
+      if delivered(outcome, notice.author, notice).is_empty() { continue }
+      for relay in 0..world.versions.size {
+        if relay == notice.author { continue }
+        shown = Set.of(values_in_row(printed, notice.name, "r{relay}"))
+        forms = got.get_or_insert((notice.name, relay), Set()).keys()
+        wrong = forms.filter(form => notice.is_contradicted_by(form))
+        expect shown.has_all(Set.of(wrong.map(form => (form.name, form.value))))
+        expect Set.of(forms.map(form => (form.name, form.value))).has_all(shown)
+      }
+    }
   }
 }

@@ -17,6 +17,11 @@ pub fn WorldNotice.written_by(self, relay: Int) -> [Field] {
   if relay == @author { @written } else { [] }
 }
 
+// Whether the author wrote a field of this name, with other bytes.
+pub fn WorldNotice.is_contradicted_by(self, form: Field) -> Bool {
+  @written.first_where(field => field.name == form.name) is some(own) and own.value != form.value
+}
+
 pub data World {
   values: List<List<u8>>,  // all that its notices and rules use, which are few so that they meet
   fields: List<WorldField> = [],
