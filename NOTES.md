@@ -1,7 +1,9 @@
 # Notes
 
 ## Open questions about the spec
-None.
+- **Should the table show a contradiction that comes back to the author?** The author has no row, and
+  the owner's cases keep it so, even where the author acts on `area="marsh"`. So rule 8 is kept for the
+  recipients. If only the author gets such a value, only `--trace` shows it.
 
 ## Rules that must always hold
 1. A field marked for passing along survives byte for byte, whether or not the relays understand it.
@@ -13,6 +15,9 @@ None.
 6. Losses only delay a notice. In the end it gets wherever the relays' abilities let it go, hop by hop.
 7. The report accounts for all that a recipient missed, and only blames a relay for a field that it
    really doesn't understand.
+8. If a relay got a value that contradicts the author, the report's table shows that value in that
+   relay's row.
+9. The table never shows a value that the relay didn't get.
 
 ## Other rules
 - A one-hop field goes one hop, unless it's `renewed`. Then each relay that understands it sends it one
@@ -32,8 +37,9 @@ None.
 - A relay chains its rules. The shortest chain wins, and then the earlier rule.
 - A translation never overwrites a field. If the author wrote that field too, the recipient gets both.
 - A field that's translated and back again counts as a translation, even if its bytes are the same.
-- A relay forwards each copy that no other of its copies makes redundant. The report shows the best of
-  each field from all of a relay's copies.
+- A relay forwards each copy that no other of its copies makes redundant. The report's cells draw on
+  all of a relay's copies. A copy that it refused doesn't count as one that it got.
+- A contradiction is listed under the field that it was translated from, and not the one it contradicts.
 - A translated copy floods too, even to relays that have the original, since it can go further.
 - A relay keeps its notices for the whole run, so a neighbor that's upgraded later still gets them. It
   doesn't keep a copy that it refuses.

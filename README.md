@@ -57,6 +57,12 @@ author wrote it, and so does `unread`, where the relay can't understand the fiel
 translation, with `(unread)` if the relay can't understand that either. `-` marks a one-hop field that
 wasn't meant to come this far.
 
+Beside `intact`, a cell lists each translation of its field that contradicts the author, as in
+`intact, as area="marsh"`. That's a translation to a field that the author wrote in this notice, with
+other bytes. It may be the same field, after a round trip, or another one. They're listed once each, in
+the order that they came, whether before or after the original. Other translations stay unlisted
+beside `intact`, and `--trace` shows them.
+
 | Line | Meaning |
 |-|-|
 | `field NAME KIND versions LIST [renewed]` | These versions understand the field. A LIST looks like `1,3-4,6+` |

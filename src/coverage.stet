@@ -23,15 +23,26 @@ pub fn Coverage.has_intact(self, relay: Str, field: Field) -> Bool {
   @outcome.delivered(relay, @written.notice).any(delivery => delivery.contents.fields.has(field))
 }
 
-pub fn Coverage.translations(self, relay: Str, field: Field) -> List<Field> {
+// The translations of a field that a relay got, each once, in the order that they came. If it can
+// read the field as it was written, only those that contradict the author are worth showing.
+pub fn Coverage.translations_to_show(self, relay: Str, field: Field) -> List<Field> {
   var found = List<Field>()
-  for held in @copies(relay) {
-    for form in held.fields {
+  for delivery in @outcome.delivered(relay, @written.notice) {
+    for form in delivery.contents.fields {
       if form.translated_from == field.name { found.push_unique(form) }
     }
   }
 
+  if @has_intact(relay, field) and @can_read(relay, field) {
+    found.retain(form => @contradicts_author(form))
+  }
+
   found
+}
+
+// Whether the author wrote this field too, with other bytes.
+fn Coverage.contradicts_author(self, form: Field) -> Bool {
+  @written.fields.any(own => own.name == form.name and own.value != form.value)
 }
 
 // Whether the relay understands a field that it got, on the version that it ended with. An

@@ -67,15 +67,14 @@ fn recipient_table(coverage: Coverage) -> Text {
   indented_table(rows)
 }
 
-// The best that a relay got of one field, from all of its copies.
+// What a relay got of one field, from all of its copies.
 fn cell(coverage: Coverage, relay: Str, field: Field) -> Text {
   var parts = List<Text>()
   if coverage.has_intact(relay, field) {
-    if coverage.can_read(relay, field) { return "intact" }
-    parts.push("unread")
+    parts.push(if coverage.can_read(relay, field) { "intact" } else { "unread" })
   }
 
-  for form in coverage.translations(relay, field) {
+  for form in coverage.translations_to_show(relay, field) {
     note = if coverage.can_read(relay, form) { "" } else { " (unread)" }
     parts.push("as {field_text(form)}{note}")
   }
