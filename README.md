@@ -125,9 +125,12 @@ It's also proved that:
 - Given one copy and one hop, someone is blamed whenever the copy or a wanted field can't cross. The
   blame is for a field of that copy, which the relay doesn't understand or, if it drops the field,
   doesn't renew.
+- Given the copies that a relay acted on, the translations that are picked for a field's cell include
+  each one of that field that contradicts the author. None is picked that wasn't in those copies.
+  Recording the copies and printing the table are only tested.
 
-The proofs stop at one relay and one hop, and cover the calls that return. They don't say that a run
-ends, or that the network gives a relay its packets, its timeouts and the right abilities.
+The proofs stop at one relay, one hop and one cell, and cover the calls that return. They don't say
+that a run ends, or that the network gives a relay its packets, its timeouts and the right abilities.
 
 ## What's only tested
 - That the shortest chain of rules wins, and then the earlier rule.
@@ -139,4 +142,6 @@ ends, or that the network gives a relay its packets, its timeouts and the right 
 - The report, on those networks: its tables, that it accounts for all that was missed, that it finds
   the hops to blame on every route, and that a relay which drops a field is only blamed if it doesn't
   understand it.
+- That each recipient's printed row, on those networks, shows every value that it got that contradicts
+  the author, and no value that it didn't get.
 - Reading scenarios, the links' losses and delays, `--until`, `--trace` and the exit codes.

@@ -18,14 +18,42 @@ pub fn Coverage.copies(self, relay: Str) -> List<NoticeCopy> {
   @outcome.delivered(relay, @written.notice).map(delivery => delivery.contents)
 }
 
+// Whether the relay acted on a copy of this notice that had the field in this form.
+spec fn Coverage.got(self, relay: Str, form: Field) -> Bool {
+  any delivery in @outcome.delivered(relay, @written.notice) { delivery.contents.fields.has(form) }
+}
+
 // Whether some copy brought the field exactly as the author wrote it.
 pub fn Coverage.has_intact(self, relay: Str, field: Field) -> Bool {
+  claim result == @got(relay, field)
+
   @outcome.delivered(relay, @written.notice).any(delivery => delivery.contents.fields.has(field))
 }
 
 // The translations of a field that a relay got, each once, in the order that they came. If it can
 // read the field as it was written, only those that contradict the author are worth showing.
 pub fn Coverage.translations_to_show(self, relay: Str, field: Field) -> List<Field> {
+  // Whatever else the relay got, a value that isn't the author's is never hidden.
+  claim every form: Field {
+    if @got(relay, form)
+        and form.translated_from == field.name
+        and (any own in @written.fields { own.name == form.name and own.value != form.value }) {
+      result.has(form)
+    }
+  }
+
+  // Nothing is shown that it didn't get, or under the wrong field.
+  claim every form in result { @got(relay, form) and form.translated_from == field.name }
+
+  // The other translations are left out just where the cell says `intact`.
+  claim every form: Field {
+    if @got(relay, form)
+        and form.translated_from == field.name
+        and (every own in @written.fields { own.name != form.name or own.value == form.value }) {
+      result.has(form) != (@got(relay, field) and @can_read(relay, field))
+    }
+  }
+
   var found = List<Field>()
   for delivery in @outcome.delivered(relay, @written.notice) {
     for form in delivery.contents.fields {
