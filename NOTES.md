@@ -1,9 +1,7 @@
 # Notes
 
 ## Open questions about the spec
-- **Should the table show a contradiction that comes back to the author?** The author has no row, and
-  the owner's cases keep it so, even where the author acts on `area="marsh"`. So rule 8 is kept for the
-  recipients. If only the author gets such a value, only `--trace` shows it.
+None.
 
 ## Rules that must always hold
 1. A field marked for passing along survives byte for byte, whether or not the relays understand it.
@@ -15,9 +13,12 @@
 6. Losses only delay a notice. In the end it gets wherever the relays' abilities let it go, hop by hop.
 7. The report accounts for all that a recipient missed, and only blames a relay for a field that it
    really doesn't understand.
-8. If a relay got a value that contradicts the author, the report's table shows that value in that
-   relay's row.
+8. If a recipient got a value that contradicts the author, the report's table shows that value in
+   that recipient's row.
 9. The table never shows a value that the relay didn't get.
+10. A plan never does harm.
+11. A plan tells the truth: a real run of its notices, with its relays upgraded first, meets the wants
+    that it counts and leaves just the named relays without, whatever is lost.
 
 ## Other rules
 - A one-hop field goes one hop, unless it's `renewed`. Then each relay that understands it sends it one
@@ -53,4 +54,13 @@
 - Versions, `unread` and blame are as of the end of the run. An essential field is never `unread`.
 - The report names the first obstacle on each route, so upgrading that relay may uncover another. A
   newer relay is blamed like an older one, if its version has retired the field.
+- The author has no row, since it knows what it wrote. If only the author gets a contradiction, only
+  `--trace` shows it, and a plan that causes it does no harm.
+- A plan's relays are upgraded first if their neighbors have heard of it before a notice is sent. A
+  neighbor that's going by an old hello may send a translation that the plan didn't count on.
+- A one-hop field that isn't `renewed` is wanted by the author's neighbors, even over a cut link.
+- A new contradiction is harm even if the recipient can't read it. One that it got before isn't new,
+  even if it's now translated from another field.
+- A notice that's left out of a plan stays out, even if the plan has its author understand it again.
+  Its line stands where the notice does in the report's order.
 - Versions, ticks and delays in a scenario go from 0 to 4,294,967,295.
