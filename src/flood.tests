@@ -1,0 +1,58 @@
+import random
+import ./model { delivered }
+import ./network { run }
+import ./samples { essential, flood, one_hop }
+import ./scenario { parse }
+import ./standard { Version }
+import ./worlds { steady_world }
+
+test "a flood goes by the versions and the cut links that the run leaves, and remembers nothing" {
+  scenario = parse("""
+    field area essential versions 3+
+    field battery one-hop versions 2+ renewed
+    relay town version 3
+    relay mill version 3
+    relay farm version 3
+    relay isle version 3
+    link town mill
+    link mill farm
+    link town isle
+    at 5 send flood from town area="marsh" battery="80"
+    at 50 upgrade mill to 1
+    at 50 cut town isle
+    """)
+  mesh = Mesh(scenario, run(scenario, 1, none, (_, _) => {}), 3)
+  expect mesh.candidates == [1]
+
+  written = flood([essential("area", "marsh"), one_hop("battery", "80")])
+  var afresh = Flood(mesh, 0, written)
+  expect afresh.spread(mesh.versions) == [[0], [], [], []]
+  expect afresh.spread(mesh.versions_with([1])) == [[0], [0], [0], []]
+  expect afresh.copies_of([0]) == [written]
+}
+
+// The copies of each list are as full as those of the other.
+fn are_as_full(some_copies: [NoticeCopy], others: [NoticeCopy]) -> Bool {
+  some_copies.all(held => others.any(other => other.covers(held)))
+    and others.all(other => some_copies.any(held => held.covers(other)))
+}
+
+test "a flood ends as a real run does, whatever is lost and whatever it spread before" (seed: Int) {
+  set_time_limit(120s)
+  var rng = random.new(seed)
+  for _ in 0..10 {
+    world = steady_world(edit rng)
+    scenario = parse(world.text)
+    outcome = run(scenario, seed, none, (_, _) => {})
+    mesh = Mesh(scenario, outcome, Version(rng.between(1, 4)))
+    for notice in world.notices {
+      written = NoticeCopy { notice: notice.name, fields: notice.written }
+      var afresh = Flood(mesh, notice.author, written)
+      _ = afresh.spread(mesh.versions_with(mesh.candidates))
+      for relay, shelf in afresh.spread(mesh.versions) {
+        got = delivered(outcome, relay, notice).map(fields => NoticeCopy { ..written, fields })
+        expect are_as_full(afresh.copies_of(shelf), got)
+      }
+    }
+  }
+}
