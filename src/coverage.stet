@@ -62,15 +62,10 @@ pub fn Coverage.translations_to_show(self, relay: Str, field: Field) -> List<Fie
   }
 
   if @has_intact(relay, field) and @can_read(relay, field) {
-    found.retain(form => @contradicts_author(form))
+    found.retain(form => @written.is_contradicted_by(form))
   }
 
   found
-}
-
-// Whether the author wrote this field too, with other bytes.
-fn Coverage.contradicts_author(self, form: Field) -> Bool {
-  @written.fields.any(own => own.name == form.name and own.value != form.value)
 }
 
 // Whether the relay understands a field that it got, on the version that it ended with. An

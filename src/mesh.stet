@@ -38,7 +38,8 @@ pub fn Mesh.new(scenario: Scenario, outcome: Outcome, target: Version) -> Mesh {
     neighbors,
     abilities: in_use.map(version => scenario.standard.abilities(version)),
     target: place_in(in_use, target),
-    candidates: List.filled_by(names.size, relay => RelayId(relay))
+    candidates: List
+      .filled_by(names.size, relay => RelayId(relay))
       .filter(relay => versions[relay] < target),
   }
 }

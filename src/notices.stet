@@ -18,6 +18,11 @@ pub fn Field.original_name(self) -> Str {
 // One form of a notice. Copies that took different routes may have different fields.
 pub data NoticeCopy { notice: Text, fields: List<Field> }
 
+// Whether this copy has a field of the same name, with other bytes.
+pub fn NoticeCopy.is_contradicted_by(self, form: Field) -> Bool {
+  @fields.any(own => own.name == form.name and own.value != form.value)
+}
+
 // Whether whoever has this copy has no use for the other. More fields aren't enough for that, since
 // an extra essential field may stop this copy where the other would get through.
 pub fn NoticeCopy.covers(self, other: NoticeCopy) -> Bool {
