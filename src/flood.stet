@@ -57,7 +57,7 @@ fn Flood.adapt(edit self, crossing: Crossing) -> CopyId? {
     hop = Hop {
       sender: @mesh.abilities[crossing.sender],
       is_author: crossing.is_author,
-      receiver: @mesh.abilities[crossing.receiver].understood,
+      receiver: @mesh.understood(crossing.receiver),
     }
 
     sent = try hop.adapt(@copies.key_at(crossing.held))

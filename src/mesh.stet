@@ -46,6 +46,10 @@ pub fn Mesh.new(scenario: Scenario, outcome: Outcome, target: Version) -> Mesh {
 
 pub fn Mesh.id_of(self, name: Text) -> RelayId { place_in(@names, name) }
 
+pub fn Mesh.understood(self, version: VersionId) -> read Set<Text> {
+  @abilities[version].understood
+}
+
 // Each relay's version, once these have been upgraded.
 pub fn Mesh.versions_with(self, upgrades: [RelayId]) -> List<VersionId> {
   var versions = copy @versions
