@@ -1,4 +1,4 @@
-// relays [SCENARIO] [--seed N] [--until TICK] [--trace]
+// relays [SCENARIO] [--seed N] [--until TICK] [--trace] [--plan V]
 //
 // Exits with 1 for a mistake in the scenario, with 2 for a wrong option or a file that can't be
 // read, and with 3 if output was lost.
@@ -6,21 +6,24 @@ import cli
 import io
 import system
 import ./network
-import ./report { report }
+import ./plan { make_plan }
+import ./report { plan_text, report }
 import ./scenario { Tick, parse }
+import ./standard { Version }
 import ./trace { trace_line }
 
 // Floods a scenario's notices through relays of mixed versions, and reports what each one got.
 // Reads standard input if no file is named.
 data Options {
   file: cli.File?,
-  seed: Int = 1,  // picks the losses and delays
-  until: Tick?,   // stop after this tick
-  trace: Bool,    // first print every packet and decision
+  seed: Int = 1,   // picks the losses and delays
+  until: Tick?,    // stop after this tick
+  trace: Bool,     // first print every packet and decision
+  plan: Version?,  // then say which relays to upgrade to this version
 }
 
 Options is cli.Cli {
-  file as "SCENARIO", seed as "--seed N", until as "--until TICK"
+  file as "SCENARIO", seed as "--seed N", until as "--until TICK", plan as "--plan V"
 }
 
 fn read_input(file: cli.File?) -> List<u8> {
@@ -44,6 +47,7 @@ fn main() -> u8 {
 
     if options.trace { print("\n") }
     print(report(scenario, outcome))
+    if options.plan is some(target) { print("\n{plan_text(make_plan(scenario, outcome, target))}") }
   }) catch e {
     return report_error(3, "the output is incomplete: {e}")
   }

@@ -73,6 +73,31 @@ test "--trace shows a refusal, a loss and a translation" with scenarios {
   })
 }
 
+test "--plan comes after the trace and the report, and doesn't change them" with scenarios {
+  plan = """
+
+    Plan for version 3: upgrade mill
+      Wants met: 20 of 25 now, 25 with the plan
+      Still without fire: barn
+
+    """
+  with_tool(() => {
+    options = each("", " --trace", " --seed 7")
+    expect run_command("valley.txt{options} --plan 3")
+      == CommandResult { stdout: run_command("valley.txt{options}").stdout + plan }
+  })
+}
+
+test "--plan takes any version, and nothing else" with scenarios {
+  with_tool(() => {
+    expect run_command("--plan 4294967295", input: "").stdout.ends_with(
+      "\n\nPlan for version 4294967295: no upgrades\n  Wants met: 0 of 0 now, 0 with the plan\n"
+    )
+    refused = run_command("valley.txt --plan {each("newest", "-1", "3+", "4294967296", "")}")
+    expect refused.exit_code == 2 and refused.stdout == "" and refused.stderr.contains("--plan")
+  })
+}
+
 test "an empty scenario has nothing to report" with scenarios {
   with_tool(() => {
     expect run_command("", input: "")

@@ -46,6 +46,10 @@ pub fn Mesh.new(scenario: Scenario, outcome: Outcome, target: Version) -> Mesh {
 
 pub fn Mesh.id_of(self, name: Text) -> RelayId { place_in(@names, name) }
 
+pub fn Mesh.names_of(self, relays: [RelayId]) -> List<Text> {
+  relays.map(relay => @names.key_at(relay))
+}
+
 pub fn Mesh.understood(self, version: VersionId) -> read Set<Text> {
   @abilities[version].understood
 }

@@ -5,14 +5,15 @@ import ./gaps { Blame, Gap, Obstacle, Survey }
 import ./lines { value_text }
 import ./network { Outcome }
 import ./notices { Field }
+import ./plan { Plan }
 import ./scenario { Scenario }
+import ./trial { Shortfall }
 
 pub fn report(scenario: Scenario, outcome: Outcome) -> Text {
   survey = Survey(scenario, outcome)
   var text = "", blockers = Map<Text, Blocker>()
-  for step in scenario.steps {
+  for step in outcome.steps_taken(scenario) {
     :send(author, written) = step.change else continue
-    if step.at > outcome.last_tick { break }
     coverage = Coverage { scenario, outcome, author, written }
     text.add("Notice {written.notice}, sent by {author} at tick {step.at}\n")
     for field in written.fields { text.add("  {field_text(field)} ({field.kind.word})\n") }
@@ -133,4 +134,39 @@ fn blocker_table(blockers: Map<Text, Blocker>, outcome: Outcome) -> Text {
   }
 
   indented_table(rows)
+}
+
+pub fn plan_text(plan: Plan) -> Text {
+  action = if plan.upgrades.is_empty() {
+    "no upgrades"
+  } else {
+    "upgrade {plan.upgrades.join(", ")}"
+  }
+
+  caveat = if plan.is_best { "" } else { " (may not be the best)" }
+  var text = "Plan for version {plan.target}: {action}{caveat}\n"
+  text.add("  Wants met: {plan.met_now} of {plan.want_count} now, {plan.met} with the plan\n")
+  if not plan.harmful_to_add.is_empty() {
+    text.add("  Harmful to add: {plan.harmful_to_add.join(", ")}\n")
+  }
+
+  for notice, prospect in plan.notices {
+    match prospect {
+      :left_out => text.add("  Left out {notice}: its author no longer understands it\n")
+      :judged(shortfalls) => for shortfall in shortfalls {
+        text.add(shortfall_text(notice, shortfall))
+      }
+    }
+  }
+
+  text
+}
+
+fn shortfall_text(notice: Str, shortfall: Shortfall) -> Text {
+  lacked: Text = match shortfall.lacked {
+    :notice => notice
+    :intact(field) => "{field.name} of {notice}"
+  }
+
+  "  Still without {lacked}: {shortfall.relays.join(", ")}\n"
 }

@@ -22,7 +22,7 @@ fn Recipient.wants_met(self, written: NoticeCopy, after: Holding) -> Size? {
 pub type Trial {
   mesh: read Mesh,
   author: RelayId,
-  written: read NoticeCopy,
+  pub readonly written: read NoticeCopy,
   flood: Flood,
   recipients: List<Recipient>,
 }

@@ -1,0 +1,65 @@
+// Which relays to put on a version, so that those already on it get the most, and nobody is harmed.
+import ./coverage { Coverage }
+import ./mesh { Mesh, RelayId }
+import ./network { Outcome }
+import ./scenario { Scenario }
+import ./search { choose, max_candidates_for_best }
+import ./standard { Version }
+import ./trial { Shortfall, Trial, trial_of }
+
+pub data Plan {
+  target: Version,
+  upgrades: List<Text>,
+  is_best: Bool,  // whether every other plan was tried
+  want_count: Size,
+  met_now: Size,
+  met: Size,
+  harmful_to_add: List<Text>,
+  notices: Map<Text, Prospect>,  // in the order that they were sent
+}
+
+// What would become of a notice under the plan.
+pub type Prospect = left_out | judged(List<Shortfall>)
+
+pub fn make_plan(scenario: Scenario, outcome: Outcome, target: Version) -> Plan {
+  mesh = Mesh(scenario, outcome, target)
+  var trials = List<Trial>(), notices = Map<Text, Prospect>()
+  for step in outcome.steps_taken(scenario) {
+    :send(author, written) = step.change else continue
+    notices[written.notice] = :left_out
+    if trial_of(mesh, Coverage { scenario, outcome, author, written }) is some(trial) {
+      trials.push(trial)
+    }
+  }
+
+  chosen = choose(mesh.candidates, upgrades => wants_met(mesh, edit trials, upgrades))
+  harmful = mesh.candidates.filter(relay => {
+    not chosen.upgrades.has(relay)
+      and wants_met(mesh, edit trials, copy chosen.upgrades + [relay]) is none
+  })
+
+  versions = mesh.versions_with(chosen.upgrades)
+  for edit trial in trials {
+    shortfalls = trial.shortfalls(versions)
+    notices[trial.written.notice] = :judged(shortfalls)
+  }
+
+  Plan {
+    target,
+    upgrades: mesh.names_of(chosen.upgrades),
+    is_best: mesh.candidates.size <= max_candidates_for_best,
+    want_count: trials.sum(trial => trial.want_count()),
+    met_now: wants_met(mesh, edit trials, []) else panic("it's harmless to upgrade nobody"),
+    met: chosen.met,
+    harmful_to_add: mesh.names_of(harmful),
+    notices,
+  }
+}
+
+// How many wants are met over all the notices, or none if the upgrades do harm for any of them.
+fn wants_met(mesh: Mesh, edit trials: List<Trial>, upgrades: [RelayId]) -> Size? {
+  versions = mesh.versions_with(upgrades)
+  var met: Size = 0
+  for edit trial in trials { met += try trial.wants_met(versions) }
+  met
+}

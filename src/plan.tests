@@ -1,0 +1,220 @@
+// Whole plans, as they're printed.
+import ./network { run }
+import ./report { plan_text }
+import ./scenario { Tick, parse }
+
+fn plan_for(target: Version, text: Str, seed: Int = 1, until: Tick? = none) -> Text {
+  scenario = parse(text)
+  plan_text(make_plan(scenario, run(scenario, seed, until, (_, _) => {}), target))
+}
+
+test "the fewest upgrades win, and a tie goes to the earliest relay" {
+  scenario = """
+    field area essential versions 3+
+    relay town version 3
+    relay mill version 1
+    relay ridge version 2
+    relay shed version 1
+    relay weir version 1
+    relay ford version 2
+    relay gate version 1
+    relay lock version 2
+    relay hub version 1
+    relay farm version 3
+    relay school version 3
+    relay quarry version 4
+    link town mill
+    link mill farm
+    link town ridge
+    link ridge school
+    link town hub loss 40% delay 2-5
+    link hub farm
+    link hub school
+    link town shed
+    link farm gate
+    link gate ford
+    link ford quarry
+    link school lock
+    link lock weir
+    link weir quarry
+    at 10 send fire from town area="hilltop"
+    """
+  expect plan_for(3, scenario, seed: each(1, 7)) == """
+    Plan for version 3: upgrade weir, lock, hub
+      Wants met: 0 of 6 now, 6 with the plan
+      Still without fire: mill, ridge, shed, ford, gate
+
+    """
+}
+
+test "an upgrade is included if the others would take a notice from that relay" {
+  scenario = """
+    field zone essential versions 1+
+    field area essential versions 2+
+    field battery one-hop versions 2+ renewed
+    translate area to zone versions 3+ "riverbank"="north"
+    relay town version 3
+    relay mill version 1
+    relay shed version 1
+    relay farm version 2
+    link town mill
+    link mill shed
+    link mill farm
+    at 10 send flood from town area="riverbank" battery="80"
+    """
+  expect plan_for(2, scenario) == """
+    Plan for version 2: upgrade mill, shed
+      Wants met: 1 of 3 now, 3 with the plan
+
+    """
+}
+
+test "an upgrade is included if the others would send that relay a contradiction" {
+  scenario = """
+    field zone essential versions 1+
+    field area essential versions 2+
+    translate area to zone versions 3+ "riverbank"="north"
+    relay town version 2
+    relay mill version 1
+    relay ridge version 1
+    relay shed version 1
+    relay farm version 3
+    relay school version 3
+    link town mill
+    link town ridge
+    link mill farm
+    link ridge school
+    link farm shed
+    at 10 send flood from town area="riverbank" zone="south"
+    """
+  expect plan_for(3, scenario) == """
+    Plan for version 3: upgrade mill, ridge, shed
+      Wants met: 0 of 6 now, 6 with the plan
+
+    """
+}
+
+test "no want is worth harm to an author or a recipient" {
+  scenario = """
+    field note pass-along versions 1-2
+    field area essential versions 3+
+    field battery one-hop versions 2+ renewed
+    relay town version 3
+    relay mill version 1
+    relay ridge version 2
+    relay farm version 3
+    relay school version 3
+    link town mill
+    link mill farm
+    link town ridge
+    link ridge school
+    at 10 send fire from town area="hilltop"
+    at 20 send memo from mill note="hello"
+    at 30 send status from town battery="80"
+    """
+  expect plan_for(3, scenario) == """
+    Plan for version 3: no upgrades
+      Wants met: 6 of 11 now, 6 with the plan
+      Harmful to add: mill, ridge
+      Still without fire: mill, ridge, farm, school
+      Still without battery of status: farm
+
+    """
+}
+
+test "a stopped run is judged as it was left, without a notice that its author can't write" {
+  scenario = """
+    field text essential versions 1+
+    field area essential versions 3+
+    field battery one-hop versions 2+ renewed
+    field signal one-hop versions 1+
+    relay town version 3
+    relay mill version 3
+    relay ridge version 3
+    relay weir version 1
+    relay farm version 3
+    relay school version 3
+    relay tower version 4
+    link town mill
+    link mill farm
+    link town ridge
+    link ridge school
+    link town weir
+    link weir tower
+    at 10 send fire from town area="hilltop" signal="-61"
+    at 20 send flood from mill area="marsh"
+    at 50 upgrade mill to 2
+    at 60 cut ridge school
+    at 200 mend ridge school
+    at 210 send drill from town text="Test" battery="80"
+    """
+  expect plan_for(3, scenario, until: 100) == """
+    Plan for version 3: upgrade mill, weir
+      Wants met: 3 of 9 now, 7 with the plan
+      Still without fire: school
+      Left out flood: its author no longer understands it
+
+    """
+}
+
+test "with 13 candidates, the plan may not be the best" {
+  scenario = """
+    field area essential versions 3+
+    relay town version 3
+    relay a1 version 1
+    relay a2 version 1
+    relay a3 version 1
+    relay a4 version 1
+    relay farm version 3
+    relay b1 version 2
+    relay b2 version 2
+    relay b3 version 2
+    relay b4 version 2
+    relay b5 version 2
+    relay b6 version 2
+    relay b7 version 2
+    relay b8 version 2
+    relay b9 version 2
+    link town a1
+    link a1 a2
+    link a2 a3
+    link a3 a4
+    link a4 farm
+    link town b1
+    link b1 b2
+    link b2 b3
+    link a2 b4
+    link b4 b5
+    link a4 b6
+    link farm b7
+    link b7 b8
+    link b8 b9
+    at 10 send fire from town area="hilltop"
+    """
+  expect plan_for(3, scenario) == """
+    Plan for version 3: upgrade a1, a2, a3, a4 (may not be the best)
+      Wants met: 0 of 2 now, 2 with the plan
+      Still without fire: b1, b2, b3, b4, b5, b6, b7, b8, b9
+
+    """
+}
+
+test "a notice that's left out keeps its place among the others" {
+  scenario = """
+    field note pass-along versions 1
+    relay town version 1
+    relay isle version 1
+    at 9 send last from town
+    at 5 send memo from town note="hi"
+    at 1 send first from town
+    at 20 upgrade town to 2
+    """
+  expect plan_for(1, scenario) == """
+    Plan for version 1: no upgrades
+      Wants met: 0 of 2 now, 0 with the plan
+      Still without first: isle
+      Left out memo: its author no longer understands it
+      Still without last: isle
+
+    """
+}
