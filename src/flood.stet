@@ -2,26 +2,35 @@
 // this has no packets or time. It takes each copy over each link, as a relay would send it.
 import ./forwarding { Hop }
 import ./mesh { Mesh, RelayId, VersionId, place_in }
-import ./notices { NoticeCopy }
+import ./notices { Field, NoticeCopy }
 
 // A copy's place in a flood's `copies`.
 pub type CopyId = Size
 
-// All that decides what a relay sends to a neighbor.
-data Crossing { held: CopyId, sender: VersionId, is_author: Bool, receiver: VersionId }
+// All that decides what a relay sends, apart from the neighbor's version.
+data Sending { held: CopyId, sender: VersionId, is_author: Bool }
+
+data Unsent { from: RelayId, held: CopyId, field_count: Size }
+
+// Fuller copies go first, so that those they cover don't have to go at all.
+fn is_fuller(a: Unsent, b: Unsent) -> Bool { a.field_count > b.field_count }
 
 // One notice, which is spread again for each plan. The same copies and hops keep coming up, so each
 // is only worked out once.
 pub type Flood {
   mesh: read Mesh,
   author: RelayId,
-  copies: Set<NoticeCopy>,  // all that have come up, beginning with the author's
-  adapted: Map<Crossing, CopyId?> = Map(),
+  copies: Set<NoticeCopy> = Set(),  // all that have come up, beginning with the author's
+  essentials: Set<List<Field>> = Set(),
+  essentials_of: List<Size> = [],                // by copy, as a place in `essentials`
+  adapted: Map<Sending, List<CopyId?>> = Map(),  // by the neighbor's version
   covering: Map<(CopyId, CopyId), Bool> = Map(),
 }
 
 pub fn Flood.new(mesh: Mesh, author: RelayId, written: NoticeCopy) -> Flood {
-  Flood { mesh, author, copies: Set.of([written]) }
+  var flood = Flood { mesh, author }
+  _ = flood.id_of(written)
+  flood
 }
 
 pub fn Flood.copies_of(self, ids: [CopyId]) -> List<NoticeCopy> {
@@ -30,51 +39,66 @@ pub fn Flood.copies_of(self, ids: [CopyId]) -> List<NoticeCopy> {
 
 // The fullest copies that each relay holds once all has settled, if they're on these versions.
 pub fn Flood.spread(edit self, versions: [VersionId]) -> List<List<CopyId>> {
-  var shelves = List.filled(versions.size, List<CopyId>()), unsent = Deque<(RelayId, CopyId)>()
+  var shelves = List.filled(versions.size, List<CopyId>())
   shelves[@author].push(0)
-  unsent.push_back((@author, 0))
-  while unsent.pop_front() is some((from, held)) {
+  var offered = copy shelves, unsent = Heap<Unsent>()
+  unsent.push(@unsent(@author, 0), is_fuller)
+  while unsent.pop(is_fuller) is some(Unsent { from, held, .. }) {
     // A fuller copy has taken its place, and goes at least as far.
     if not shelves[from].has(held) { continue }
+    sending = Sending { held, sender: versions[from], is_author: from == @author }
+    if not @adapted.has(sending) { @adapt(sending) }
+    by_receiver = @adapted[sending]
     for to in @mesh.neighbors[from] {
-      crossing = Crossing {
-        held,
-        sender: versions[from],
-        is_author: from == @author,
-        receiver: versions[to],
-      }
-
-      sent = @adapt(crossing) else continue
-      if @shelve(edit shelves[to], sent) { unsent.push_back((to, sent)) }
+      sent = by_receiver[versions[to]] else continue
+      if offered[to].has(sent) { continue }
+      offered[to].push(sent)
+      if @shelve(edit shelves[to], sent) { unsent.push(@unsent(to, sent), is_fuller) }
     }
   }
 
   shelves
 }
 
-fn Flood.adapt(edit self, crossing: Crossing) -> CopyId? {
-  @adapted.get_or_insert_by(crossing, () => {
+fn Flood.unsent(self, from: RelayId, held: CopyId) -> Unsent {
+  Unsent { from, held, field_count: @copies.key_at(held).fields.size }
+}
+
+fn Flood.adapt(edit self, sending: Sending) {
+  @adapted[sending] = @mesh.abilities.map(receiver => {
     hop = Hop {
-      sender: @mesh.abilities[crossing.sender],
-      is_author: crossing.is_author,
-      receiver: @mesh.understood(crossing.receiver),
+      sender: @mesh.abilities[sending.sender],
+      is_author: sending.is_author,
+      receiver: receiver.understood,
     }
 
-    sent = try hop.adapt(@copies.key_at(crossing.held))
-    @copies.add(sent)
-    place_in(@copies, sent)
+    @id_of(try hop.adapt(@copies.key_at(sending.held)))
   })
+}
+
+// Copies with the same fields get the same number, whatever their order.
+fn Flood.id_of(edit self, take held: NoticeCopy) -> CopyId {
+  held.fields.sort_by(field => (field.original_name(), field.name[..], field.value[..]))
+  if @copies.add(held) {
+    essentials = held.fields.filter(field => field.kind == :essential)
+    @essentials.add(essentials)
+    @essentials_of.push(place_in(@essentials, essentials))
+  }
+
+  place_in(@copies, held)
 }
 
 // Does what `Shelf.add` does, for numbered copies.
 fn Flood.shelve(edit self, edit shelf: List<CopyId>, arrived: CopyId) -> Bool {
-  if shelf.has(arrived) or shelf.any(held => @covers(held, arrived)) { return false }
+  if shelf.any(held => @covers(held, arrived)) { return false }
   shelf.retain(held => not @covers(arrived, held))
   shelf.push(arrived)
   true
 }
 
 fn Flood.covers(edit self, cover: CopyId, other: CopyId) -> Bool {
+  // This quickly rules out most pairs.
+  if @essentials_of[cover] != @essentials_of[other] { return false }
   @covering.get_or_insert_by(
     (cover, other),
     () => @copies.key_at(cover).covers(@copies.key_at(other)),

@@ -8,7 +8,7 @@ import ./standard { Version }
 // A relay's place among the `relay` lines.
 pub type RelayId = Size
 
-// A version's place in a mesh's `abilities`.
+// A version's place in a mesh's `abilities`. Versions that can do just the same share one.
 pub type VersionId = Size
 
 pub type Mesh {
@@ -23,7 +23,13 @@ pub type Mesh {
 pub fn Mesh.new(scenario: Scenario, outcome: Outcome, target: Version) -> Mesh {
   names = Set.of(outcome.versions.keys())
   versions = outcome.versions.values()
-  in_use = Set.of(versions + [target])
+  var abilities = List<Abilities>(), ids = Map<Version, VersionId>()
+  for version in Set.of(versions + [target]) {
+    own = scenario.standard.abilities(version)
+    ids[version] = abilities.find(own) else abilities.size
+    abilities.push_unique(own)
+  }
+
   var neighbors = List.filled(names.size, List<RelayId>())
   for link, _ in scenario.links {
     if outcome.cut_links.has(link) { continue }
@@ -34,10 +40,10 @@ pub fn Mesh.new(scenario: Scenario, outcome: Outcome, target: Version) -> Mesh {
 
   Mesh {
     names,
-    versions: versions.map(version => place_in(in_use, version)),
+    versions: versions.map(version => ids[version]),
     neighbors,
-    abilities: in_use.map(version => scenario.standard.abilities(version)),
-    target: place_in(in_use, target),
+    abilities,
+    target: ids[target],
     candidates: List
       .filled_by(names.size, relay => RelayId(relay))
       .filter(relay => versions[relay] < target),

@@ -1,0 +1,56 @@
+#!/usr/bin/env python3
+# Plans for 200 relays with 5 notices, which has to take under 10 seconds. They're a lossy grid, which
+# a wall of old ones splits down the middle.
+import os
+import resource
+import subprocess
+
+WIDTH, HEIGHT, WALL = 20, 10, 10
+GRID = [(x, y) for y in range(HEIGHT) for x in range(WIDTH)]
+
+
+def seconds_used():
+    usage = resource.getrusage(resource.RUSAGE_CHILDREN)
+    return usage.ru_utime + usage.ru_stime
+
+
+def plan_for(old):
+    lines = [
+        "field zone essential versions 1+",
+        "field area essential versions 2+",
+        "field icon pass-along versions 1+",
+        "field map pass-along versions 2+",
+        "field battery one-hop versions 2+ renewed",
+        "translate area to zone versions 2+",
+        "translate map to icon versions 2+",
+    ]
+    for x, y in GRID:
+        lines.append(f"relay r{x}.{y} version {1 if (x, y) in old else 2}")
+        if x > 0:
+            lines.append(f"link r{x}.{y} r{x - 1}.{y} loss 30% delay 1-5")
+        if y > 0:
+            lines.append(f"link r{x}.{y} r{x}.{y - 1} loss 30% delay 1-5")
+    for y in range(5):
+        lines.append(f'at 0 send n{y} from r0.{y} area="marsh" map=0x00ff battery="80"')
+
+    start = seconds_used()
+    printed = subprocess.run(
+        [os.environ["PROGRAM"], "--plan", "2"],
+        input="\n".join(lines), capture_output=True, text=True, check=True,
+    ).stdout
+    assert seconds_used() - start < 10
+    return printed.split("\n\n")[-1].splitlines()
+
+
+# All 4,096 plans are tried. Of the 187 new recipients, the 88 beyond the wall lack area and battery.
+wall = {(WALL, y) for y in range(HEIGHT)}
+plan = plan_for(wall | {(WIDTH - 1, 0), (WIDTH - 1, HEIGHT - 1)})
+assert plan == [
+    "Plan for version 2: upgrade r10.0",
+    f"  Wants met: {5 * (4 * 187 - 2 * 88)} of {5 * 4 * 187} now, {5 * 4 * 187} with the plan",
+], plan
+
+# Only the first and last columns are new, so a route has to cross the 18 between them.
+plan = plan_for({(x, y) for x, y in GRID if 0 < x < WIDTH - 1})
+assert plan[0].endswith(" (may not be the best)") and plan[0].count(",") + 1 == 18, plan
+assert plan[1:] == ["  Wants met: 280 of 380 now, 380 with the plan"], plan
