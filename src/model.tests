@@ -59,7 +59,7 @@ pub fn model_hop(world: World, from: Int, to: Int, own: [Field], held: [Field]) 
 }
 
 // Every copy that each relay can get.
-fn model_copies(world: World, notice: WorldNotice) -> List<List<List<Field>>> {
+pub fn model_copies(world: World, notice: WorldNotice) -> List<List<List<Field>>> {
   var copies = List.filled(world.versions.size, List<List<Field>>())
   copies[notice.author].push(notice.written)
   loop {

@@ -22,7 +22,12 @@ pub fn WorldNotice.is_contradicted_by(self, form: Field) -> Bool {
   @written.first_where(field => field.name == form.name) is some(own) and own.value != form.value
 }
 
+// In a world of generations, few fields are retired and few routes go around a relay, so upgrades
+// are often of use.
+pub type Shape = jumbled | generations
+
 pub data World {
+  shape: Shape,
   values: List<List<u8>>,  // all that its notices and rules use, which are few so that they meet
   fields: List<WorldField> = [],
   rules: List<WorldRule> = [],
@@ -41,6 +46,12 @@ fn some_versions(edit rng: Rng) -> List<Int> {
   versions
 }
 
+fn World.versions_for_field(self, edit rng: Rng) -> List<Int> {
+  if @shape is :jumbled or rng.chance(0.15) { return some_versions(edit rng) }
+  first = rng.between(1, newest)
+  List.filled_by(newest + 1 - first, later => first + later)
+}
+
 // Any bytes, from none to a few hundred. Two of the values only differ at the very end.
 fn some_values(edit rng: Rng) -> List<List<u8>> {
   stem = rng.bytes(rng.below(if rng.chance(0.2) { 400 } else { 30 }))
@@ -57,7 +68,7 @@ fn World.add_field(edit self, edit rng: Rng, name: Str, kind: Kind) {
   field = WorldField {
     name,
     kind,
-    versions: some_versions(edit rng),
+    versions: @versions_for_field(edit rng),
     is_renewed: kind == :one_hop and rng.chance(0.7),
   }
 
@@ -89,17 +100,22 @@ fn World.add_rules(edit self, edit rng: Rng, from: Str, to: Str) {
   }
 }
 
-fn world_without_steps(edit rng: Rng) -> World {
-  var world = World { values: some_values(edit rng) }
+fn world_without_steps(edit rng: Rng, shape: Shape) -> World {
+  var world = World { shape, values: some_values(edit rng) }
   for kind in Kind.all {
     for n in 0..3 { world.add_field(edit rng, "{kind.name}{n}", kind) }
   }
 
-  for relay in 0..rng.between(2, 7) {
+  for relay in 0..rng.between(if shape is :jumbled { 2 } else { 6 }, 7) {
     world.versions.push(rng.between(1, newest))
     world.text.add("relay r{relay} version {world.versions[relay]}\n")
     for other in 0..relay {
-      if rng.chance(0.5) { continue }
+      is_linked = match shape {
+        :jumbled => not rng.chance(0.5)
+        :generations => other == relay - 1 or rng.chance(0.1)
+      }
+
+      if not is_linked { continue }
       world.links.push((other, relay))
       world.text.add("link r{other} r{relay} loss {rng.below(50)}% delay 0-{rng.below(9)}\n")
     }
@@ -126,14 +142,14 @@ fn World.add_notice(edit self, edit rng: Rng, at: Int, versions: [Int]) {
 
 // A world in which up to three notices spread at about the same time, and nothing changes.
 pub fn steady_world(edit rng: Rng) -> World {
-  var world = world_without_steps(edit rng)
+  var world = world_without_steps(edit rng, :jumbled)
   for _ in 0..rng.between(1, 3) { world.add_notice(edit rng, rng.below(15), world.versions) }
   world
 }
 
 // The same, with upgrades, rollbacks, cuts and mends before, between and after the notices.
-pub fn changing_world(edit rng: Rng) -> World {
-  var world = world_without_steps(edit rng), versions = copy world.versions, at = 0
+pub fn changing_world(edit rng: Rng, shape: Shape = :jumbled) -> World {
+  var world = world_without_steps(edit rng, shape), versions = copy world.versions, at = 0
   for _ in 0..rng.between(1, 3) {
     at = world.add_changes(edit rng, at, edit versions)
     world.add_notice(edit rng, at, versions)
