@@ -169,10 +169,9 @@ fn Case.best_upgrades(self) -> List<Int> {
   var best = List<Int>(), most = -1
   for bits in 0..1 << candidates.size {
     upgrades = candidates.filter(relay => (bits >> (candidates.find(relay) else never)) % 2 == 1)
-    if not @modeled_harms(upgrades).is_empty() { continue }
     met = @tally(notice => @modeled(notice, upgrades)).met
     is_leaner = upgrades.size < best.size or (upgrades.size == best.size and upgrades < best)
-    if met > most or (met == most and is_leaner) {
+    if (met > most or (met == most and is_leaner)) and @modeled_harms(upgrades).is_empty() {
       best = upgrades
       most = met
     }
