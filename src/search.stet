@@ -11,6 +11,8 @@ pub data Choice { upgrades: List<RelayId>, met: Size }
 // The candidates are in order. `judge` returns how many wants some upgrades meet, or none if they
 // do harm, which it never says of no upgrades.
 pub fn choose(candidates: [RelayId], judge: fn([RelayId]) -> Size?) -> Choice {
+  claim judge(result.upgrades) == result.met
+
   chosen = if candidates.size <= max_candidates_for_best {
     best_of(subsets(candidates)
       .filter_map(upgrades => Choice { upgrades, met: try judge(upgrades) }))
@@ -22,12 +24,36 @@ pub fn choose(candidates: [RelayId], judge: fn([RelayId]) -> Size?) -> Choice {
 }
 
 fn subsets(candidates: [RelayId]) -> List<List<RelayId>> {
+  // None is missed, whichever candidates are picked.
+  claim every picked: Set<RelayId> { result.has(candidates.filter(relay => picked.has(relay))) }
+
   var found: List<List<RelayId>> = [[]]
-  for relay in candidates { found += found.map(subset => subset + [relay]) }
+  for at, relay in candidates {
+    invariant every picked: Set<RelayId> {
+      found.has(candidates[..at].filter(done => picked.has(done)))
+    }
+
+    found += found.map(subset => subset + [relay])
+  }
+
   found
 }
 
 fn best_of(choices: [Choice]) -> Choice? {
+  claim (result is none) == choices.is_empty()
+  claim if result is some(best) { choices.has(best) }
+
+  // The most wants win, then the fewest upgrades, and then the earliest relays.
+  claim if result is some(best) {
+    every other in choices {
+      other.met <= best.met
+        and if other.met == best.met {
+          best.upgrades.size <= other.upgrades.size
+            and if best.upgrades.size == other.upgrades.size { best.upgrades <= other.upgrades }
+        }
+    }
+  }
+
   choices.min_by(choice => (-choice.met, choice.upgrades.size, choice.upgrades[..]))
 }
 
@@ -35,6 +61,14 @@ fn best_of(choices: [Choice]) -> Choice? {
 // until no such change is better. Each meets more wants, or as many with fewer upgrades, so it
 // ends.
 fn improve(candidates: [RelayId], judge: fn([RelayId]) -> Size?) -> Choice? {
+  claim if result is some(chosen) { judge(chosen.upgrades) == chosen.met }
+  claim if result is some(chosen) and judge(candidates) is some(met) { chosen.met >= met }
+  claim if result is some(chosen) {
+    every relay in candidates {
+      gains_nothing(chosen, toggled(chosen.upgrades, relay), judge)
+    }
+  }
+
   var best = if judge(candidates) is some(met) {
     Choice { upgrades: candidates, met }
   } else {
@@ -42,18 +76,37 @@ fn improve(candidates: [RelayId], judge: fn([RelayId]) -> Size?) -> Choice? {
   }
 
   loop {
-    before = copy best
-    for relay in candidates {
+    var is_changed = false
+    for at, relay in candidates {
+      invariant is_changed or every done in candidates[..at] {
+        gains_nothing(best, toggled(best.upgrades, done), judge)
+      }
+
       upgrades = toggled(best.upgrades, relay)
       met = judge(upgrades) else continue
-      if (-met, upgrades.size) < (-best.met, best.upgrades.size) { best = Choice { upgrades, met } }
+      if (-met, upgrades.size) < (-best.met, best.upgrades.size) {
+        best = Choice { upgrades, met }
+        is_changed = true
+      }
     }
 
-    if best == before { return best }
+    if not is_changed { return best }
   }
 }
 
+// Whether these upgrades would do harm, or meet fewer wants, or meet as many without being fewer.
+spec fn gains_nothing(chosen: Choice, upgrades: [RelayId], judge: fn([RelayId]) -> Size?) -> Bool {
+  met = judge(upgrades) else return true
+  met < chosen.met or (met == chosen.met and upgrades.size >= chosen.upgrades.size)
+}
+
 fn toggled(upgrades: [RelayId], relay: RelayId) -> List<RelayId> {
+  claim every other: RelayId {
+    result.has(other) == (upgrades.has(other) != (other == relay))
+  }
+
+  claim if upgrades.has(relay) { result.size < upgrades.size } else { result.size > upgrades.size }
+
   if upgrades.has(relay) {
     upgrades.filter(other => other != relay)
   } else {

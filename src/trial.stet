@@ -66,6 +66,13 @@ pub fn Trial.want_count(self) -> Size { @recipients.sum(recipient => recipient.w
 
 // How many wants are met with the relays on these versions, or none if that does harm.
 pub fn Trial.wants_met(edit self, versions: [VersionId]) -> Size? {
+  // No upgrade is allowed to leave the author unable to write its notice.
+  claim if result is not none {
+    every field in @written.fields {
+      @mesh.abilities[versions[@author]].understood.has(field.name)
+    }
+  }
+
   if not can_write(@mesh.understood(versions[@author]), @written) { return none }
   shelves = @flood.spread(versions)
   var met: Size = 0
