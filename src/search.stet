@@ -28,13 +28,7 @@ fn subsets(candidates: [RelayId]) -> List<List<RelayId>> {
   claim every picked: Set<RelayId> { result.has(candidates.filter(relay => picked.has(relay))) }
 
   var found: List<List<RelayId>> = [[]]
-  for at, relay in candidates {
-    invariant every picked: Set<RelayId> {
-      found.has(candidates[..at].filter(done => picked.has(done)))
-    }
-
-    found += found.map(subset => subset + [relay])
-  }
+  for relay in candidates { found += found.map(subset => subset + [relay]) }
 
   found
 }
