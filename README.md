@@ -8,11 +8,13 @@ The command reports what each recipient got, and which relays blocked the rest.
     stet build
     tmp/main examples/valley.txt
     tmp/main examples/valley.txt --seed 7 --until 15 --trace
+    tmp/main examples/valley.txt --plan 3
 
 `--seed` picks the losses and delays, `--until` stops after a tick, and `--trace` first prints every
-packet and decision. With no file, it reads standard input. It exits with 0 after any report, 1 for a
-mistake in the scenario, 2 for a wrong option or an unreadable file, and 3 if output was lost. A
-closed pipe, as with `| head`, ends it quietly with 141.
+packet and decision. `--plan` ends by saying which relays to upgrade. With no file, it reads standard
+input. It exits with 0 after any report or plan, 1 for a mistake in the scenario, 2 for a wrong option
+or an unreadable file, and 3 if output was lost. A closed pipe, as with `| head`, ends it quietly with
+141.
 
 ## A scenario
 
@@ -90,6 +92,45 @@ add fields don't do this.
 The rules that a relay follows are in src/relay.stet and src/forwarding.stet. NOTES.md has the
 choices that the spec left open.
 
+## Which relays to upgrade
+The report blames every relay in the way, even one that only hinders itself. `--plan V` says which
+relays to put on version V, for the sake of those already on V or above.
+
+    Plan for version 3: upgrade mill, weir
+      Wants met: 3 of 9 now, 7 with the plan
+      Harmful to add: ridge
+      Still without fire: school
+      Still without battery of fire: farm
+      Left out flood: its author no longer understands it
+
+It takes the versions and cut links as the run leaves them, also under `--until`. Each notice sent by
+then is judged as if it were sent afresh, with nothing remembered, until all settled. That goes for
+`now` too, so it can differ from the report. Losses, delays and the seed never change the plan. To try
+one out, change the `relay` lines. After an `upgrade` step, a neighbor may still go by an old hello.
+
+The *candidates* are the relays below V. Each other recipient *wants* each notice, and `intact` for
+each of its fields that the relay understands and that's meant to come that far. A plan never does
+*harm*. That is, it never leaves an author unable to understand its notice, and compared with no
+upgrades, it never has a recipient of any version
+- lose a notice,
+- lose `intact` for a field that it still understands,
+- stop being able to read a field in any form, or
+- get a contradicting NAME=VALUE that it didn't get before.
+
+`Harmful to add` names each candidate that would do harm if it alone were added to the plan. `Still
+without` names all that wouldn't get a notice, and then those that would, but not a field that they
+want.
+
+**The plan is only sure to be the best with up to 12 candidates.** It then meets the most wants, with
+the fewest upgrades, and a tie goes to the earliest `relay` lines. With more, it says `(may not be the
+best)`. Adding any one upgrade would then do harm or meet no more wants, dropping one would do harm or
+meet fewer, and it meets as many as upgrading all, if that's harmless. If it isn't, the plan may miss
+upgrades that only help together.
+
+A plan for 200 relays with 5 notices takes a second or two, and longest with just 12 candidates. It's
+slower where the run itself is. With six generations and three chains of translations, a run of 4 s
+took 6 s more to plan. For 2,500 relays, a plan takes about 20 s.
+
 ## What's proved
 These hold for one relay, whatever events reach it and in whatever order.
 - Each copy that it forwards has every pass-along field of the copy that it took in, byte for byte.
@@ -129,8 +170,20 @@ It's also proved that:
   each one of that field that contradicts the author. None is picked that wasn't in those copies.
   Recording the copies and printing the table are only tested.
 
-The proofs stop at one relay, one hop and one cell, and cover the calls that return. They don't say
-that a run ends, or that the network gives a relay its packets, its timeouts and the right abilities.
+And of a plan's parts:
+- Given the copies that a recipient gets with and without some upgrades, it counts as harmed in just
+  the four ways above. A field's want is met just if it got the author's field and understands it.
+  Unless it's harmed, a relay that stays on its version keeps each want that was met.
+- Upgrades are never judged harmless for a notice whose author would no longer understand it.
+- The list of plans to try has every set of the candidates. Of the choices that it's given, the pick
+  meets the most wants, then has the fewest upgrades, and then the earliest relays.
+- Given a judge that remembers nothing, the search only returns a plan that was judged harmless, and
+  the search among many candidates keeps its three promises. The real judge keeps a cache, so the two
+  together are only tested.
+
+The proofs stop at one relay, one hop, one cell and those parts of a plan, and cover the calls that
+return. They don't say that a run ends, or that the network gives a relay its packets, its timeouts and
+the right abilities.
 
 ## What's only tested
 - That the shortest chain of rules wins, and then the earlier rule.
@@ -144,4 +197,8 @@ that a run ends, or that the network gives a relay its packets, its timeouts and
   understand it.
 - That each recipient's printed row, on those networks, shows every value that it got that contradicts
   the author, and no value that it didn't get.
+- That a whole plan does no harm and tells the truth. On generated networks of up to 7 relays, it's
+  compared with real, lossy runs with and without its upgrades, and with a plain model that tries
+  every plan. That covers where a notice would go afresh, who wants what, and the printed lines. More
+  than 12 candidates are tried with a made-up judge, and on two networks, one of 200 relays.
 - Reading scenarios, the links' losses and delays, `--until`, `--trace` and the exit codes.
