@@ -127,9 +127,10 @@ best)`. Adding any one upgrade would then do harm or meet no more wants, droppin
 meet fewer, and it meets as many as upgrading all, if that's harmless. If it isn't, the plan may miss
 upgrades that only help together.
 
-A plan for 200 relays with 5 notices takes a second or two, and longest with just 12 candidates. It's
-slower where the run itself is. With six generations and three chains of translations, a run of 4 s
-took 6 s more to plan. For 2,500 relays, a plan takes about 20 s.
+A plan for 200 relays with 5 notices takes a second or two, with up to 10 links for each relay. It
+takes longest with just 12 candidates, and is slower where the run itself is. With six generations and
+three chains of translations, a run of 4 s took 6 s more to plan. With every pair of relays linked, a
+run of 6 s did too. For 2,500 relays, a plan takes 15 to 20 s.
 
 ## What's proved
 These hold for one relay, whatever events reach it and in whatever order.
