@@ -1,7 +1,9 @@
 # Notes
 
 ## Open questions about the spec
-None.
+- Should `got it at` have a tick for a copy whose only news is that it has more hops left? For now it
+  does, and `--trace` says that the relay acts on it. Such a copy can go further, like a translation
+  that comes after the original, which has a tick too.
 
 ## Rules that must always hold
 1. A field marked for passing along survives byte for byte, whether or not the relays understand it.
@@ -10,7 +12,8 @@ None.
 4. An essential field is never silently lost, and nothing is changed or added unless a rule allows it.
 5. A one-hop field never gets past a relay that doesn't renew it. If it isn't `renewed`, its value
    only reaches the author's neighbors, under any name.
-6. Losses only delay a notice. In the end it gets wherever the relays' abilities let it go, hop by hop.
+6. Losses only delay a notice. In the end it gets wherever the relays' abilities and its hop limit let
+   it go, hop by hop. So a copy that came the long way never shuts out one with more hops left.
 7. The report accounts for all that a recipient missed, and only blames a relay for a field that it
    really doesn't understand.
 8. If a recipient got a value that contradicts the author, the report's table shows that value in
@@ -19,6 +22,8 @@ None.
 10. A plan never does harm.
 11. A plan tells the truth: a real run of its notices, with its relays upgraded first, meets the wants
     that it counts and leaves just the named relays without, whatever is lost.
+12. No copy ever crosses more links than its notice's limit. Nothing restarts its count.
+13. A notice with no limit goes, and is reported, as if there were no such thing as a limit.
 
 ## Other rules
 - A one-hop field goes one hop, unless it's `renewed`. Then each relay that understands it sends it one
@@ -40,6 +45,8 @@ None.
 - A field that's translated and back again counts as a translation, even if its bytes are the same.
 - A relay forwards each copy that no other of its copies makes redundant. The report's cells draw on
   all of a relay's copies. A copy that it refused doesn't count as one that it got.
+- Under a hop limit, a copy is only redundant beside one that has as many hops left. So a relay may
+  forward both a fuller copy and a stripped one that came a shorter way.
 - A contradiction is listed under the field that it was translated from, and not the one it contradicts.
 - A translated copy floods too, even to relays that have the original, since it can go further.
 - A relay keeps its notices for the whole run, so a neighbor that's upgraded later still gets them. It
@@ -54,6 +61,9 @@ None.
 - Versions, `unread` and blame are as of the end of the run. An essential field is never `unread`.
 - The report names the first obstacle on each route, so upgrading that relay may uncover another. A
   newer relay is blamed like an older one, if its version has retired the field.
+- The hop limit isn't given as a reason for a redundant copy, or where another of that relay's copies
+  would bring what's lacking, but for a cut or a lack of time. If one copy has reached its limit and
+  another is hindered, the old relays come first, then the limit, and then a cut link.
 - The author has no row, since it knows what it wrote. If only the author gets a contradiction, only
   `--trace` shows it, and a plan that causes it does no harm.
 - A plan's relays are upgraded first if their neighbors have heard of it before a notice is sent. A
