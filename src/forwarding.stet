@@ -1,6 +1,6 @@
 // What a relay sends to one neighbor: which fields it preserves, drops or translates, and when the
 // notice has to go around that neighbor.
-import ./notices { Field, NoticeCopy }
+import ./notices { Field, HopCount, NoticeCopy }
 import ./translation { Rule, can_translate, is_translation, translate }
 
 // What one version of the relay can do. The sets hold the names of fields.
@@ -68,8 +68,22 @@ pub spec fn Hop.is_blocked_by(self, field: Field) -> Bool {
 }
 
 pub spec fn Hop.can_cross(self, held: NoticeCopy) -> Bool {
-  knows_essentials(@sender.understood, held.fields)
+  has_hops_left(held)
+    and knows_essentials(@sender.understood, held.fields)
     and every field in held.fields { not @is_blocked_by(field) }
+}
+
+pub spec fn has_hops_left(held: NoticeCopy) -> Bool {
+  if held.hops is some(hops) { hops.crossed < hops.limit } else { true }
+}
+
+// Whether the copy that's sent counts just one link more, under the same limit, and is within it.
+pub spec fn counts_the_hop(held: NoticeCopy, sent: NoticeCopy) -> Bool {
+  before = held.hops else return sent.hops is none
+  sent.hops is some(after)
+    and after.limit == before.limit
+    and after.crossed == before.crossed + 1
+    and after.crossed <= before.limit
 }
 
 // Whether the fields that are sent do justice to one that's held. It has to be among them, unless
@@ -111,6 +125,7 @@ pub spec fn Hop.may_leave(self, one_hop: Field) -> Bool {
 // What every copy that's sent has to be, given the one that's held.
 pub spec fn Hop.is_faithful(self, held: NoticeCopy, sent: NoticeCopy) -> Bool {
   sent.notice == held.notice
+    and counts_the_hop(held, sent)
     // Neither end acts on an essential field that it can't understand. The sender needn't
     // understand a translation that it writes.
     and knows_essentials(@sender.understood, held.fields)
@@ -139,11 +154,13 @@ pub spec fn Hop.is_made_from(self, held: [Field], sent: [Field]) -> Bool {
 
 // Returns the copy to send over this hop, or none if the notice has to find another way.
 pub fn Hop.adapt(self, held: NoticeCopy) -> NoticeCopy? {
-  // A notice is only held back if one end can't understand it, even with a translation.
+  // A notice is only held back at its hop limit, or if one end can't understand it, even with a
+  // translation.
   claim (result is not none) == @can_cross(held)
 
-  // So one that both ends can understand as it is always goes.
-  claim if knows_essentials(@sender.understood, held.fields)
+  // So one that both ends can understand as it is always goes, as far as its limit.
+  claim if has_hops_left(held)
+      and knows_essentials(@sender.understood, held.fields)
       and knows_essentials(@receiver, held.fields) {
     result is not none
   }
@@ -153,7 +170,7 @@ pub fn Hop.adapt(self, held: NoticeCopy) -> NoticeCopy? {
   // What's sent for a field doesn't depend on the others.
   claim if result is some(sent) { @is_made_from(held.fields, sent.fields) }
 
-  if not can_act_on(held, @sender.understood) { return none }
+  if held.is_at_limit() or not can_act_on(held, @sender.understood) { return none }
   var fields = List<Field>()
   for at, field in held.fields {
     // The neighbor can act on all that's been added. Without this, the proof takes a long search.
@@ -163,7 +180,8 @@ pub fn Hop.adapt(self, held: NoticeCopy) -> NoticeCopy? {
     for form in try @forms(field) { fields.push_unique(form) }
   }
 
-  NoticeCopy { notice: held.notice, fields }
+  hops = held.hops.map(before => HopCount { ..before, crossed: before.crossed + 1 })
+  NoticeCopy { notice: held.notice, fields, hops }
 }
 
 // A relay ignores a copy that one of its own covers. That costs nobody anything, since the cover

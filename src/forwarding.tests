@@ -1,5 +1,5 @@
 import ./notices { Kind }
-import ./samples { essential, flood, names, one_hop, pass_along, translated }
+import ./samples { essential, flood, limited, names, one_hop, pass_along, translated }
 
 // What a relay that didn't write the notice sends to a neighbor that understands these fields.
 fn forwarded(sender: Abilities, receiver: Str, fields: [Field]) -> List<Field>? {
@@ -74,4 +74,14 @@ test "a pass-along field travels beside its translation, which is only added onc
 test "a translation doesn't overwrite a field that the author wrote" {
   expect forwarded(translator(), "old", [essential("new", "x"), essential("old", "y")])
     == [translated(essential("old", "x"), "new"), essential("old", "y")]
+}
+
+test "each hop is counted up to the limit, whoever sends it and whatever becomes of its fields" {
+  (sender, receiver) = (translator(), names("old"))
+  hop = Hop { sender, is_author: each(false, true), receiver }
+  held = [essential("new"), translated(one_hop("bars"), "signal")]
+  limit = each(1, 2, 4_294_967_295)
+  expect hop.adapt(limited(held, limit - 1, limit))
+    == limited([translated(essential("old"), "new")], limit, limit)
+  expect hop.adapt(limited(held, limit, limit)) is none
 }

@@ -15,8 +15,25 @@ pub fn Field.original_name(self) -> Str {
   if @translated_from is some(name) { name } else { @name }
 }
 
-// One form of a notice. Copies that took different routes may have different fields.
-pub data NoticeCopy { notice: Text, fields: List<Field> }
+pub type HopLimit = Int where 1 <= it <= 4_294_967_295
+
+// The links that a copy has crossed since its author wrote it. In an offer, that includes the link
+// that the offer is crossing.
+pub data HopCount { crossed: Size = 0, limit: HopLimit } where crossed <= limit
+
+pub fn HopCount.left(self) -> Size { @limit - @crossed }
+
+// One form of a notice. Copies that took different routes may have different fields and counts.
+// A notice with no hop limit has no count, so its copies only differ in their fields.
+pub data NoticeCopy { notice: Text, fields: List<Field>, hops: HopCount? = none }
+
+pub fn NoticeCopy.is_at_limit(self) -> Bool { @hops is some(hops) and hops.left() == 0 }
+
+// Whether this copy may cross as many more links as the other.
+fn NoticeCopy.goes_as_far(self, other: NoticeCopy) -> Bool {
+  own = @hops else return true
+  other.hops is some(hops) and own.left() >= hops.left()
+}
 
 // Whether this copy has a field of the same name, with other bytes.
 pub fn NoticeCopy.is_contradicted_by(self, form: Field) -> Bool {
@@ -24,16 +41,28 @@ pub fn NoticeCopy.is_contradicted_by(self, form: Field) -> Bool {
 }
 
 // Whether whoever has this copy has no use for the other. More fields aren't enough for that, since
-// an extra essential field may stop this copy where the other would get through.
+// an extra essential field or the hop limit may stop this copy where the other would get through.
 pub fn NoticeCopy.covers(self, other: NoticeCopy) -> Bool {
   claim if result {
     every field in other.fields { @fields.has(field) }
   }
 
+  // A copy that came the long way never stands in for one that came a shorter way.
+  claim if @hops is some(own) and other.hops is some(hops) and own.limit == hops.limit {
+    if own.crossed > hops.crossed { not result }
+  }
+
   // A copy with the same fields is covered, in any order, or duplicates would flood forever.
-  claim if @notice == other.notice and Set.of(@fields) == Set.of(other.fields) { result }
+  claim if @notice == other.notice and Set.of(@fields) == Set.of(other.fields) {
+    match (@hops, other.hops) {
+      (none, none) => result
+      (some(own), some(hops)) => result or own.limit != hops.limit or own.crossed > hops.crossed
+      else => true
+    }
+  }
 
   @notice == other.notice
+    and @goes_as_far(other)
     and other.fields.all(field => @fields.has(field))
     and @fields.all(field => field.kind != :essential or other.fields.has(field))
 }

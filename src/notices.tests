@@ -1,4 +1,4 @@
-import ./samples { essential, flood, one_hop, pass_along }
+import ./samples { essential, flood, limited, one_hop, pass_along }
 
 test "a fuller copy covers a stripped one, and not the reverse" {
   stripped = flood([essential("text")])
@@ -14,6 +14,13 @@ test "a copy doesn't cover one that can go where it can't" {
 test "a copy doesn't cover another value or another notice" {
   expect not flood([pass_along("map", "a")]).covers(flood([pass_along("map", "b")]))
   expect not flood([]).covers(NoticeCopy { notice: "fire", fields: [] })
+}
+
+test "a copy only covers one that has no more hops left, however full it is" {
+  (stripped, fuller) = (limited([], 1, 3), limited([one_hop("battery")], 2, 3))
+  expect not fuller.covers(stripped) and not stripped.covers(fuller)
+  expect stripped.covers(limited([], each(1..=3), 3)) and fuller.covers(limited([], 2, 3))
+  expect not limited([], 2, 3).covers(stripped)
 }
 
 test "a shelf keeps just the fullest copies" {

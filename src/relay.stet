@@ -341,8 +341,9 @@ spec fn Relay.are_faithful(self, packets: [Packet]) -> Bool {
   }
 }
 
-// The only excuses for not offering a copy: the neighbor hasn't said hello, one end can't
-// understand the copy even with a translation, or the neighbor has confirmed all that it would get.
+// The only excuses for not offering a copy: the neighbor hasn't said hello, the copy is at its hop
+// limit, one end can't understand it even with a translation, or the neighbor has confirmed all
+// that it would get.
 spec fn Relay.needs_no_offer(self, to: Str, held: NoticeCopy) -> Bool {
   neighbor = @neighbors.get(to) else return true
   hello = neighbor.hello else return true

@@ -1,5 +1,5 @@
 import ./notices { Field }
-import ./samples { essential, flood, names, one_hop, translated }
+import ./samples { essential, flood, limited, names, one_hop, translated }
 import ./translation { Rule }
 
 fn able(understood: Str) -> Abilities { Abilities { understood: names(understood) } }
@@ -114,4 +114,43 @@ test "a translation is sent back to the relay that made it, which may have a use
 
   var relay = between(able("zone"), "area zone")
   expect relay.handle(:arrival("up", offer(zone, false))).packets.has(packet("up", offer(zone)))
+}
+
+// An offer and its receipt, on this hop of the three that are allowed.
+fn offer_on(hop: Size) -> Message {
+  :offer(Offer { contents: limited([], hop, 3), is_held: true })
+}
+
+fn receipt_on(hop: Size) -> Message { :receipt(limited([], hop, 3)) }
+
+test "a copy at its limit is delivered, and is offered to nobody whatever happens next" {
+  var relay = between(able(""), "")
+  expect relay.handle(:arrival("up", offer_on(3)))
+    == Reaction { packets: [packet("up", receipt_on(3))], delivered: limited([], 3, 3) }
+
+  later: Event = each(
+    :timeout("down", :notice("flood")),
+    :link_up("down"),
+    :upgrade(Frozen.of(able("text"))),
+    :arrival("down", hello(1, "text")),
+  )
+  expect not relay.handle(later).packets.any(sent => sent.message is :offer(_))
+}
+
+test "a repeated offer has the same count" {
+  var relay = between(able(""), "")
+  expect relay.handle(:arrival("up", offer_on(1))).packets.has(packet("down", offer_on(2)))
+  expect relay.handle(:timeout("down", :notice("flood"))).packets == [packet("down", offer_on(2))]
+}
+
+test "a copy that came a shorter way is offered again, until there's a receipt for that one" {
+  var relay = between(able(""), "")
+  _ = relay.handle(:arrival("up", offer_on(2)))
+  expect relay.handle(:arrival("side", offer_on(1))).packets.has(packet("down", offer_on(2)))
+
+  _ = relay.handle(:arrival("down", receipt_on(3)))
+  expect relay.handle(:timeout("down", :notice("flood"))).packets == [packet("down", offer_on(2))]
+
+  _ = relay.handle(:arrival("down", receipt_on(2)))
+  expect relay.handle(:timeout("down", :notice("flood"))).packets.is_empty()
 }

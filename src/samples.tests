@@ -1,5 +1,5 @@
 // Short ways for tests to write fields and copies.
-import ./notices { Field, NoticeCopy }
+import ./notices { Field, HopCount, HopLimit, NoticeCopy }
 
 pub fn essential(name: Str, value: [u8] = "") -> Field { Field { name, kind: :essential, value } }
 
@@ -9,6 +9,11 @@ pub fn one_hop(name: Str, value: [u8] = "") -> Field { Field { name, kind: :one_
 
 // A copy of the notice called "flood".
 pub fn flood(fields: [Field]) -> NoticeCopy { NoticeCopy { notice: "flood", fields } }
+
+// The same under a hop limit, once it has crossed some links.
+pub fn limited(fields: [Field], crossed: Size, limit: HopLimit) -> NoticeCopy {
+  NoticeCopy { ..flood(fields), hops: HopCount { crossed, limit } }
+}
 
 // The set of these words, as in `names("text area")`.
 pub fn names(words: Str) -> Set<Text> { Set.of(words.words().map(word => copy word)) }
