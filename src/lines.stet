@@ -22,6 +22,12 @@ pub fn Line.is_done(edit self) -> Bool { @scanner.skip_to_token() is none }
 // Reads the word if it comes next, and returns whether it did.
 pub fn Line.skip_word(edit self, word: Str) -> Bool { @scanner.eat_keyword(word, name_bytes) }
 
+// The same, unless it's a name that's being given a value, as in `hops="1"`.
+pub fn Line.skip_word_unless_set(edit self, word: Str) -> Bool {
+  var ahead = copy self
+  ahead.skip_word(word) and not ahead.scanner.eat_token("=") and @skip_word(word)
+}
+
 pub fn Line.expect_word(edit self, word: Str) {
   if not @skip_word(word) { fail @mistake("expected '{word}'") }
 }

@@ -73,6 +73,44 @@ test "--trace shows a refusal, a loss and a translation" with scenarios {
   })
 }
 
+test "--trace counts an offer's hop, whether it's sent, lost or repeated" with scenarios {
+  input = """
+    relay a version 1
+    relay b version 1
+    link a b
+    at 5 send flood from a hops 7
+    at 6 cut a b
+    at 9 mend a b
+    """
+  with_tool(() => {
+    expect run_command("--trace", input: input).stdout.lines()[4..13] == [
+      "tick 5: a writes flood",
+      "tick 5: a acts on flood []",
+      "tick 5: a -> b: offer flood [] (hop 1 of 7)",
+      "tick 6: the link between a and b is cut",
+      "tick 6: a -> b: LOST offer flood [] (hop 1 of 7)",
+      "tick 9: the link between a and b is mended",
+      "tick 9: a -> b: offer flood [] (hop 1 of 7)",
+      "tick 10: b acts on flood []",
+      "tick 10: b -> a: receipt for flood []",
+    ]
+  })
+}
+
+test "a hop limit of 0 is a mistake in the scenario" with scenarios {
+  input = """
+    field text essential versions 1+
+    relay town version 1
+    relay mill version 1
+    link town mill
+    at 10 send flood from town hops 0 text="Leave now"
+    """
+  with_tool(() => {
+    stderr = "relays: line 5: expected a hop limit from 1 to 4,294,967,295\n"
+    expect run_command("", input: input) == CommandResult { exit_code: 1, stderr }
+  })
+}
+
 test "--plan comes after the trace and the report, and doesn't change them" with scenarios {
   plan = """
 

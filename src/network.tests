@@ -1,5 +1,5 @@
 import sim
-import ./samples { essential, flood, one_hop, pass_along, translated }
+import ./samples { essential, flood, limited, one_hop, pass_along, translated }
 import ./scenario { parse }
 
 const committee = """
@@ -126,6 +126,43 @@ test "a one-hop field that isn't renewed stops after its hop, and so does its tr
   expect outcome.copies("mill")
     == [flood([one_hop("signal", "weak"), translated(one_hop("bars", "weak"), "signal")])]
   expect outcome.copies("farm") == [flood([])]
+}
+
+test "a notice goes just as far as its limit by the shortest route, whatever is lost" (seed: Int) {
+  outcome = outcome_of(
+    """
+      {chain}
+      relay barn version 3
+      relay weir version 3
+      link town mill
+      link mill farm
+      link town farm loss 60% delay 5-20
+      link farm barn loss 60%
+      link barn weir
+      at 0 send flood from town hops 2
+      """,
+    seed,
+  )
+  expect outcome.copies("farm") == [limited([], 2, 2), limited([], 1, 2)]
+  expect outcome.copies("barn") == [limited([], 2, 2)] and outcome.copies("weir").is_empty()
+}
+
+test "a stripped copy with hops left goes on, though a fuller one came first" {
+  outcome = outcome_of("""
+    {chain}
+    relay ridge version 3
+    relay school version 3
+    relay barn version 3
+    link town ridge
+    link ridge school
+    link school farm
+    link town mill delay 9
+    link mill farm
+    link farm barn
+    at 20 send flood from town hops 3 battery="low"
+    """)
+  expect outcome.copies("farm") == [limited([one_hop("battery", "low")], 3, 3), limited([], 2, 3)]
+  expect outcome.copies("barn") == [limited([], 3, 3)]
 }
 
 test "a run that's stopped after its last receipt has settled" {

@@ -15,7 +15,9 @@ pub fn Field.original_name(self) -> Str {
   if @translated_from is some(name) { name } else { @name }
 }
 
-pub type HopLimit = Int where 1 <= it <= 4_294_967_295
+pub const max_hop_limit = 4_294_967_295  // This limit is promised in README.md.
+
+pub type HopLimit = Int where 1 <= it <= max_hop_limit
 
 // The links that a copy has crossed since its author wrote it. In an offer, that includes the link
 // that the offer is crossing.

@@ -15,7 +15,8 @@ pub fn report(scenario: Scenario, outcome: Outcome) -> Text {
   for step in outcome.steps_taken(scenario) {
     :send(author, written) = step.change else continue
     coverage = Coverage { scenario, outcome, author, written }
-    text.add("Notice {written.notice}, sent by {author} at tick {step.at}\n")
+    limit = written.hops.map(hops => ", hop limit {hops.limit}") else ""
+    text.add("Notice {written.notice}, sent by {author} at tick {step.at}{limit}\n")
     for field in written.fields { text.add("  {field_text(field)} ({field.kind.word})\n") }
     text.add("\n{recipient_table(coverage)}\n")
 

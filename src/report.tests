@@ -262,6 +262,54 @@ test "a rollback, a cut, a slow link and a relay with no links are each explaine
     """
 }
 
+test "a heading gives the hop limit, which a field named hops isn't" {
+  expect report_on("""
+    field hops essential versions 1+
+    relay town version 1
+    relay mill version 1
+    relay farm version 1
+    relay barn version 1
+    relay weir version 1
+    link town mill
+    link mill farm
+    link farm barn
+    link barn weir
+    at 10 send flood from town hops 4 hops="1"
+    at 20 send fire from town hops="1"
+    at 30 send test from weir hops 4294967295
+    """)
+    == """
+      Notice flood, sent by town at tick 10, hop limit 4
+        hops="1" (essential)
+
+        relay  version  got it at  hops
+        mill   1        11         intact
+        farm   1        12         intact
+        barn   1        13         intact
+        weir   1        14         intact
+
+      Notice fire, sent by town at tick 20
+        hops="1" (essential)
+
+        relay  version  got it at  hops
+        mill   1        21         intact
+        farm   1        22         intact
+        barn   1        23         intact
+        weir   1        24         intact
+
+      Notice test, sent by weir at tick 30, hop limit 4294967295
+
+        relay  version  got it at
+        town   1        34
+        mill   1        33
+        farm   1        32
+        barn   1        31
+
+      Settled at tick 35. Packets: 40 sent, 0 lost.
+
+      """
+}
+
 // What the table should say that a relay got of one field.
 fn model_cell(
   world: World,

@@ -1,6 +1,6 @@
 // A scenario, and the text that describes one. README.md has the format.
 import ./lines { Line, Mistake, value_text }
-import ./notices { Field, Kind, NoticeCopy }
+import ./notices { Field, HopCount, HopLimit, Kind, NoticeCopy, max_hop_limit }
 import ./standard { Definition, Standard, Translation, Version }
 import ./translation { Rule }
 
@@ -147,11 +147,12 @@ fn Scenario.read_step(edit self, edit line: Line) {
   @steps.push(Step { at, change, line: line.number })
 }
 
-// NOTICE from RELAY [FIELD=VALUE ...]
+// NOTICE from RELAY [hops N] [FIELD=VALUE ...]
 fn Scenario.read_send(self, edit line: Line) -> Change {
   notice = line.name("the notice's name")
   line.expect_word("from")
   author = @known_relay(edit line)
+  hops = read_hops(edit line)
   var fields = List<Field>()
   while not line.is_done() {
     name = @known_field(edit line)
@@ -160,7 +161,18 @@ fn Scenario.read_send(self, edit line: Line) -> Change {
     fields.push(Field { name, kind: @standard.fields[name].kind, value: line.value() })
   }
 
-  :send(author, NoticeCopy { notice, fields })
+  :send(author, NoticeCopy { notice, fields, hops })
+}
+
+// N is read as a whole word, so that the end of one such as 2.5 can't begin a field's name.
+fn read_hops(edit line: Line) -> HopCount? {
+  if not line.skip_word_unless_set("hops") { return none }
+  wanted = "a hop limit from 1 to {max_hop_limit.with_commas()}"
+  if line.name(wanted).parse_digits(10) is some(number) and HopLimit.of(number) is some(limit) {
+    return HopCount { limit }
+  }
+
+  fail line.mistake("expected {wanted}")
 }
 
 // Each notice needs a name of its own, and an author that knows its fields by then.

@@ -1,5 +1,5 @@
 import ./forwarding { Abilities }
-import ./samples { essential, flood, names, pass_along }
+import ./samples { essential, flood, limited, names, pass_along }
 
 const committee = """
   # The first standard, and an extension.
@@ -104,4 +104,28 @@ test network_mistake {
   `at 5 send fire from farm map="" map=""` => "map is given twice"
   `at 1 send fire from mill map=""`        => "at tick 1, mill is on version 1, which doesn't understand map"
   `at 2 send fire from mill map=""`        => "no mistake"
+}
+
+fn sent_with(rest: Str) -> Change {
+  parse(
+    "field hops essential versions 1\nrelay town version 1\nat 1 send flood from town {rest}"
+  ).steps[0].change
+}
+
+test "a hop limit comes before the fields, one of which may be named hops" {
+  fields = [essential("hops", "1")]
+  expect sent_with("hops 1  # neighbors only") == :send("town", limited([], 0, 1))
+  expect sent_with(`hops 4294967295 hops="1"`) == :send("town", limited(fields, 0, 4_294_967_295))
+  expect sent_with(each(`hops="1"`, `hops = "1"`, "hops =0x31")) == :send("town", flood(fields))
+}
+
+test "any other hop limit is a mistake" {
+  limit = each("0", "4294967296", "99999999999999999999", "-1", "+1", "2.5", "2zone", "0x02", "")
+  expect network_mistake("at 5 send fire from town hops {limit} {each("", `zone=""`)}")
+    == "expected a hop limit from 1 to 4,294,967,295"
+}
+
+test "a notice has one hop limit, and it can't come after a field" {
+  expect network_mistake("at 5 send fire from town {each("hops 2", `zone=""`)} hops 2")
+    == "no field hops is defined above"
 }

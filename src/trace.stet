@@ -30,7 +30,10 @@ fn message_text(message: Message) -> Text {
   match message {
     :hello(hello) => "hello {hello.upgrades} [{hello.understood.keys().join(" ")}]"
     :hello_receipt(upgrades) => "receipt for hello {upgrades}"
-    :offer(offer) => "offer {copy_text(offer.contents)}"
+    :offer(offer) => {
+      count = offer.contents.hops.map(hops => " (hop {hops.crossed} of {hops.limit})") else ""
+      "offer {copy_text(offer.contents)}{count}"
+    }
     :receipt(contents) => "receipt for {copy_text(contents)}"
   }
 }
