@@ -1,6 +1,6 @@
 // Who went without a notice or one of its fields, and what stood in the way at the end of the run.
 import ./coverage { Coverage }
-import ./forwarding { Abilities, Hop, stops }
+import ./forwarding { Abilities, Hop, has_hops_left, stops }
 import ./network { Outcome }
 import ./notices { Field, NoticeCopy }
 import ./scenario { Ends, Scenario, ends }
@@ -14,7 +14,7 @@ pub type Effect =
   | drops
 
 pub data Blame { relay: Text, field: Text, effect: Effect }
-pub type Obstacle = old_relay(Blame) | cut(Ends) | under_way(Ends)
+pub type Obstacle = old_relay(Blame) | hop_limit(relay: Text) | cut(Ends) | under_way(Ends)
 
 // A connected group of relays that lack the same thing, with the first obstacle on each route to
 // them. It has no obstacles only if there's no route.
@@ -129,15 +129,32 @@ fn Survey.obstacles_between(
   var obstacles = copies
     .flat_map(held => blames(hop, from, to, held, wanted))
     .map(blame => Obstacle.old_relay(blame))
-  if is_cut { obstacles.push(:cut(link)) }
+  if is_stopped_by_limit(copies) { obstacles.push(:hop_limit(from)) }
+  if is_cut and copies.any(held => not held.is_at_limit()) { obstacles.push(:cut(link)) }
   obstacles
+}
+
+// Whether the limit keeps one of a relay's copies from going on. It's no loss if the relay also got
+// one that's as full by a shorter way, and whether the first came at all depends on the delays.
+fn is_stopped_by_limit(copies: [NoticeCopy]) -> Bool {
+  // The limit is named if no copy has hops left, and never if they all have.
+  claim if copies.size > 0 and (every held in copies { not has_hops_left(held) }) { result }
+  claim if (every held in copies { has_hops_left(held) }) { not result }
+
+  copies.any(held => {
+    held.is_at_limit() and not copies.any(other => not other.is_at_limit() and other.covers(held))
+  })
 }
 
 // The fields of one copy that keep what's wanted from crossing a hop, and whose fault that is.
 fn blames(hop: Hop, from: Str, to: Str, held: NoticeCopy, wanted: Field?) -> List<Blame> {
-  // Whenever what's wanted can't cross, someone is named.
-  claim if result.is_empty() { hop.can_cross(held) }
-  claim if result.is_empty() and wanted is some(field) and held.fields.has(field) {
+  // Nobody is named for a copy that's at its hop limit.
+  claim has_hops_left(held) or result.is_empty()
+
+  // Otherwise, whenever what's wanted can't cross, someone is named.
+  spec is_unhindered = has_hops_left(held) and result.is_empty()
+  claim if is_unhindered { hop.can_cross(held) }
+  claim if is_unhindered and wanted is some(field) and held.fields.has(field) {
     passes_intact(hop, field)
   }
 
@@ -148,6 +165,7 @@ fn blames(hop: Hop, from: Str, to: Str, held: NoticeCopy, wanted: Field?) -> Lis
     }
   }
 
+  if held.is_at_limit() { return [] }
   held.fields.filter_map(field => {
     if stops(field, hop.sender.understood) {
       return Blame { relay: from, field: field.name, effect: :withholds }

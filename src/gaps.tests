@@ -76,6 +76,49 @@ test "no relay is blamed for a cut link, a lack of time or a lack of links" {
     == [Gap { field: none, relays: ["isle"], obstacles: [] }]
 }
 
+test "the limit is the only reason for a copy that has reached it, and is given once" {
+  lines = """
+    relay barn version 1
+    link mill barn
+    link farm barn
+    at 0 upgrade mill to 3
+    at 0 cut mill farm
+    at 5 send flood from town hops 1 area="hilltop"
+    """
+  expect chain_gaps(lines + each("", "\nat 20 upgrade mill to 1"))
+    == [Gap { field: none, relays: ["barn", "farm"], obstacles: [:hop_limit("mill")] }]
+}
+
+// The reasons that barn has no notice. Ridge gets a copy by way of farm, on its third hop, and then
+// one straight from town.
+fn beyond_ridge(lines: Str) -> List<Obstacle> {
+  gaps = chain_gaps("""
+    relay ridge version 3
+    relay barn version 0
+    link farm ridge
+    link town ridge delay 9
+    link ridge barn
+    at 20 send flood from town hops 3 area="riverbank"
+    {lines}
+    """)
+  expect gaps[0].field is none and gaps[0].relays == ["barn"]
+  gaps[0].obstacles
+}
+
+const barn_blocks = Obstacle.old_relay(Blame { relay: "barn", field: "area", effect: :blocks })
+
+test "a copy with hops left has its own reasons, beside the limit of a translation" {
+  expect beyond_ridge("") == [barn_blocks, :hop_limit("ridge")]
+  expect beyond_ridge("at 0 cut ridge barn")
+    == [barn_blocks, :hop_limit("ridge"), :cut(ends("ridge", "barn"))]
+}
+
+test "the limit is no reason if the same copy came a shorter way, or another could cross" {
+  expect beyond_ridge("at 0 upgrade mill to 3") == [barn_blocks]
+  expect beyond_ridge("at 0 upgrade barn to 3\nat 0 cut ridge barn")
+    == [:cut(ends("ridge", "barn"))]
+}
+
 // One notice in a generated world, at the end of a run.
 data Ending { world: read World, notice: read WorldNotice, outcome: read Outcome }
 
@@ -159,6 +202,7 @@ fn check_gaps(world: World, notice: WorldNotice, outcome: Outcome, gaps: [Gap]) 
   for obstacle in gaps.flat_map(gap => gap.obstacles) {
     match obstacle {
       :old_relay(blame) => expect not world.understands(outcome.versions[blame.relay], blame.field)
+      :hop_limit(_) => expect false  // No generated notice has a limit.
       :cut(link) => expect outcome.cut_links.has(link)
       :under_way(_) => expect not outcome.is_settled
     }

@@ -73,6 +73,66 @@ test "--trace shows a refusal, a loss and a translation" with scenarios {
   })
 }
 
+test "a notice stops at its hop limit" with scenarios {
+  input = """
+    field text essential versions 1+
+    relay town version 1
+    relay mill version 1
+    relay farm version 1
+    relay barn version 1
+    relay weir version 1
+    link town mill
+    link mill farm
+    link farm barn
+    link barn weir
+    at 10 send flood from town hops 2 text="Leave now"
+    """
+  stdout = """
+    tick 0: mill -> town: hello 0 [text]
+    tick 0: town -> mill: hello 0 [text]
+    tick 0: farm -> mill: hello 0 [text]
+    tick 0: mill -> farm: hello 0 [text]
+    tick 0: barn -> farm: hello 0 [text]
+    tick 0: farm -> barn: hello 0 [text]
+    tick 0: barn -> weir: hello 0 [text]
+    tick 0: weir -> barn: hello 0 [text]
+    tick 1: town -> mill: receipt for hello 0
+    tick 1: mill -> town: receipt for hello 0
+    tick 1: mill -> farm: receipt for hello 0
+    tick 1: farm -> mill: receipt for hello 0
+    tick 1: farm -> barn: receipt for hello 0
+    tick 1: barn -> farm: receipt for hello 0
+    tick 1: weir -> barn: receipt for hello 0
+    tick 1: barn -> weir: receipt for hello 0
+    tick 10: town writes flood
+    tick 10: town acts on flood [text="Leave now"]
+    tick 10: town -> mill: offer flood [text="Leave now"] (hop 1 of 2)
+    tick 11: mill acts on flood [text="Leave now"]
+    tick 11: mill -> farm: offer flood [text="Leave now"] (hop 2 of 2)
+    tick 11: mill -> town: receipt for flood [text="Leave now"]
+    tick 12: farm acts on flood [text="Leave now"]
+    tick 12: farm -> mill: receipt for flood [text="Leave now"]
+
+    Notice flood, sent by town at tick 10, hop limit 2
+      text="Leave now" (essential)
+
+      relay  version  got it at  text
+      mill   1        11         intact
+      farm   1        12         intact
+      barn   1        never
+      weir   1        never
+
+      Without the notice: barn, weir
+        it reached its hop limit at farm
+
+    Settled at tick 13. Packets: 20 sent, 0 lost.
+
+    """
+  with_tool(() => {
+    expect run_command("--trace", input: input) == CommandResult { stdout }
+  })
+}
+
 test "--trace counts an offer's hop, whether it's sent, lost or repeated" with scenarios {
   input = """
     relay a version 1

@@ -96,6 +96,7 @@ fn obstacle_text(obstacle: Obstacle, outcome: Outcome) -> Text {
   match obstacle {
     :old_relay(blame) =>
       "{blame.relay} (version {outcome.versions[blame.relay]}) {blame_text(blame)}"
+    :hop_limit(relay) => "it reached its hop limit at {relay}"
     :cut((a, b)) => "the link between {a} and {b} is cut"
     :under_way((a, b)) => "it has yet to cross the link between {a} and {b}"
   }
