@@ -1,5 +1,4 @@
 import random
-import ./model { delivered }
 import ./network { run }
 import ./samples { essential, flood, one_hop }
 import ./scenario { parse }
@@ -46,11 +45,10 @@ test "a flood ends as a real run does, whatever is lost and whatever it spread b
     outcome = run(scenario, seed, none, (_, _) => {})
     mesh = Mesh(scenario, outcome, Version(rng.between(1, 4)))
     for notice in world.notices {
-      written = NoticeCopy { notice: notice.name, fields: notice.written }
-      var afresh = Flood(mesh, notice.author, written)
+      var afresh = Flood(mesh, notice.author, notice.first_copy())
       _ = afresh.spread(mesh.versions_with(mesh.candidates))
       for relay, shelf in afresh.spread(mesh.versions) {
-        got = delivered(outcome, relay, notice).map(fields => NoticeCopy { ..written, fields })
+        got = outcome.delivered("r{relay}", notice.name).map(delivery => delivery.contents)
         expect are_as_full(afresh.copies_of(shelf), got)
       }
     }

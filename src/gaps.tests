@@ -1,8 +1,8 @@
 import random
-import ./model { can_act, delivered, model_hop }
+import ./model { can_act, delivered, is_within, links_crossed, model_hop }
 import ./network { run }
 import ./scenario { Tick, parse }
-import ./worlds { World, WorldNotice, changing_world, number_of }
+import ./worlds { World, WorldNotice, changing_world, number_of, steady_world }
 
 fn gaps_of(scenario: Scenario, outcome: Outcome, notice: Str) -> List<Gap> {
   for step in scenario.steps {
@@ -126,6 +126,14 @@ fn Ending.copies_with(self, relay: Int, wanted: Field?) -> List<List<Field>> {
   delivered(@outcome, relay, @notice).filter(held => has_wanted(held, wanted))
 }
 
+// Those of them that have used up their hops, or else those that haven't.
+fn Ending.copies_by_limit(self, relay: Int, wanted: Field?, is_spent: Bool) -> List<List<Field>> {
+  @outcome.delivered("r{relay}", @notice.name)
+    .filter(delivery => @notice.allows(links_crossed(delivery.contents) + 1) != is_spent)
+    .map(delivery => delivery.contents.fields)
+    .filter(held => has_wanted(held, wanted))
+}
+
 fn has_wanted(fields: [Field], wanted: Field?) -> Bool {
   wanted is none or fields.any(field => field == wanted)
 }
@@ -152,11 +160,16 @@ fn Ending.last_hops(self, relay: Int, wanted: Field?) -> List<(Int, Int)> {
 // Finds the obstacles at a hop by trying to send each field alone.
 fn Ending.obstacles(self, a: Int, b: Int, wanted: Field?) -> List<Obstacle> {
   link = ends("r{a}", "r{b}")
+  copies = @copies_by_limit(a, wanted, is_spent: false)
+  if copies.is_empty() { return [:hop_limit("r{a}")] }
   var found = List<Obstacle>()
   if @outcome.cut_links.has(link) { found.push(:cut(link)) }
-  copies = @copies_with(a, wanted)
   if copies.any(held => @sent(a, b, held) is some(sent) and has_wanted(sent, wanted)) {
     return if found.is_empty() { [:under_way(link)] } else { found }
+  }
+
+  if @copies_by_limit(a, wanted, is_spent: true).any(held => not is_within(held, copies)) {
+    found.push(:hop_limit("r{a}"))
   }
 
   for field in copies.flat_map(held => copy held) {
@@ -202,7 +215,7 @@ fn check_gaps(world: World, notice: WorldNotice, outcome: Outcome, gaps: [Gap]) 
   for obstacle in gaps.flat_map(gap => gap.obstacles) {
     match obstacle {
       :old_relay(blame) => expect not world.understands(outcome.versions[blame.relay], blame.field)
-      :hop_limit(_) => expect false  // No generated notice has a limit.
+      :hop_limit(_) => expect notice.limit is not none
       :cut(link) => expect outcome.cut_links.has(link)
       :under_way(_) => expect not outcome.is_settled
     }
@@ -227,6 +240,24 @@ test "all that's missed is accounted for once, and nobody is blamed for what it 
       }
 
       check_gaps(world, notice, outcome, gaps_of(scenario, outcome, notice.name))
+    }
+  }
+}
+
+test "if nothing changes, losses and delays don't change the reasons" (seed: Int) {
+  set_time_limit(120s)
+  var rng = random.new(seed)
+  for _ in 0..10 {
+    world = steady_world(edit rng)
+    scenario = parse(world.text)
+    outcomes = [seed, rng.below(1000)].map(each => run(scenario, each, none, (_, _) => {}))
+    for notice in world.notices {
+      reasons = outcomes.map(outcome => {
+        gaps_of(scenario, outcome, notice.name)
+          .map(gap => (gap.field, gap.relays, Set.of(gap.obstacles)))
+      })
+
+      expect reasons[0] == reasons[1]
     }
   }
 }

@@ -58,11 +58,12 @@ pub fn model_hop(world: World, from: Int, to: Int, own: [Field], held: [Field]) 
   sent.keys().sorted_by(field => "{field}")
 }
 
-// Every copy that each relay can get.
+// Every copy that each relay can get. Each round takes the copies over one more link.
 pub fn model_copies(world: World, notice: WorldNotice) -> List<List<List<Field>>> {
   var copies = List.filled(world.versions.size, List<List<Field>>())
   copies[notice.author].push(notice.written)
-  loop {
+  var round = 1
+  while notice.allows(round) {
     before = copy copies
     for (a, b) in world.hops() {
       for held in before[a] {
@@ -72,16 +73,22 @@ pub fn model_copies(world: World, notice: WorldNotice) -> List<List<List<Field>>
       }
     }
 
-    if copies == before { return copies }
+    if copies == before { break }
+    round += 1
   }
+
+  copies
 }
 
 pub fn delivered(outcome: Outcome, relay: Int, notice: WorldNotice) -> List<List<Field>> {
   outcome.delivered("r{relay}", notice.name).map(delivery => delivery.contents.fields)
 }
 
+// `History` checks that the counts are true. With no limit, nothing is counted.
+pub fn links_crossed(contents: NoticeCopy) -> Int { contents.hops?.crossed else 0 }
+
 // An extra essential field would keep a copy from places that these fields can reach.
-fn is_within(fields: [Field], copies: [List<Field>]) -> Bool {
+pub fn is_within(fields: [Field], copies: [List<Field>]) -> Bool {
   copies.any(
     held => fields.all(field => held.has(field))
       and held.all(field => field.kind != :essential or fields.has(field))
@@ -108,6 +115,7 @@ fn check_delivery(world: World, relay: Int, version: Int, contents: NoticeCopy) 
   notice = world.notices[number_of(contents.notice)]
   fields = contents.fields
   expect can_act(world, version, fields)
+  expect world.has_route(notice.author, relay, notice.limit)
   for field in notice.written {
     if field.kind == :pass_along { expect fields.has(field) }
     if field.kind == :essential {
@@ -130,9 +138,17 @@ fn check_nothing_unsent(world: World, notice: WorldNotice, versions: [Int], outc
   expect delivered(outcome, notice.author, notice).first() == notice.written
   for (a, b) in world.hops() {
     if outcome.cut_links.has(ends("r{a}", "r{b}")) { continue }
-    for held in delivered(outcome, a, notice) {
+    for delivery in outcome.delivered("r{a}", notice.name) {
+      (held, links) = (delivery.contents.fields, links_crossed(delivery.contents) + 1)
+      if not notice.allows(links) { continue }
       sent = model_hop(world, versions[a], versions[b], notice.written_by(a), held) else continue
-      expect is_within(sent, delivered(outcome, b, notice))
+
+      // It got as much, by a route that's no longer.
+      got = outcome.delivered("r{b}", notice.name).map(each => each.contents)
+      expect is_within(
+        sent,
+        got.filter(each => links_crossed(each) <= links).map(each => each.fields),
+      )
     }
   }
 }
@@ -164,7 +180,8 @@ data History {
 
 fn History.observe(edit self, world: World, happening: Happening) {
   match happening {
-    :changed(:send(author, written)) => @given[number_of(author)].push(written)
+    :changed(:send(author, written)) =>
+      @given[number_of(author)].push(world.notices[number_of(written.notice)].first_copy())
     :changed(:upgrade(relay, version)) => @versions[number_of(relay)].push(version)
     :changed(:cut(link)) => @cut_links.add(link)
     :changed(:mend(link)) => _ = @cut_links.swap_remove(link)
@@ -186,10 +203,14 @@ fn History.observe(edit self, world: World, happening: Happening) {
 // Whether the model would make this offer. The sender may not have heard of the receiver's
 // upgrades.
 fn History.explains(self, world: World, a: Int, b: Int, offered: NoticeCopy) -> Bool {
-  own = world.notices[number_of(offered.notice)].written_by(a)
+  notice = world.notices[number_of(offered.notice)]
+  links = links_crossed(offered)
+  if offered.hops?.limit != notice.limit or not notice.allows(links) { return false }
+  own = notice.written_by(a)
   from = @versions[a].last() else panic("a relay always has a version")
   @held[a].any(
     held => held.notice == offered.notice
+      and (notice.limit is none or links == links_crossed(held) + 1)
       and @versions[b].any(
         to => model_hop(world, from, to, own, held.fields) is some(sent)
           and Set.of(sent) == Set.of(offered.fields)
@@ -228,7 +249,12 @@ test "the generated worlds have the hard cases" {
     for notice in world.notices {
       for relay in 0..world.versions.size {
         got = delivered(outcome, relay, notice)
-        if got.is_empty() and world.has_route(notice.author, relay) { seen.add("a blocked relay") }
+        if got.is_empty() and world.has_route(notice.author, relay) {
+          is_near = world.has_route(notice.author, relay, notice.limit)
+          seen.add(if is_near { "a blocked relay" } else { "a relay that's too far" })
+        }
+
+        if Set.of(got).size < got.size { seen.add("the same copy by a shorter way") }
         if got.size > 2 { seen.add("three copies") }
         for form in got.flat_map(fields => copy fields) {
           original = form.translated_from else continue
@@ -256,12 +282,14 @@ test "the generated worlds have the hard cases" {
     "a long one-hop translation",
     "a long pass-along translation",
     "a refusal",
+    "a relay that's too far",
     "an intact essential field that contradicts another",
     "an intact essential field that contradicts itself",
     "an intact one-hop field that contradicts another",
     "an intact one-hop field that contradicts itself",
     "an intact pass-along field that contradicts another",
     "an intact pass-along field that contradicts itself",
+    "the same copy by a shorter way",
     "three copies",
   ]
 }

@@ -3,7 +3,7 @@
 import random { Rng }
 import ./model { delivered, model_copies }
 import ./network { Outcome, run }
-import ./notices { Field, NoticeCopy }
+import ./notices { Field }
 import ./plan { make_plan }
 import ./report { plan_text }
 import ./scenario { Scenario, Step, Tick, ends, parse }
@@ -66,7 +66,7 @@ fn Case.real_run(self, upgrades: [Int], seed: Int) -> Outcome {
   }
 
   for notice in @judged() {
-    written = NoticeCopy { notice: notice.name, fields: notice.written }
+    written = notice.first_copy()
     afresh.steps.push(Step { at: 0, change: :send("r{notice.author}", written), line: 0 })
   }
 

@@ -492,7 +492,8 @@ fn model_report(world: World, scenario: Scenario, outcome: Outcome) -> Text {
   for notice in world.notices {
     author = "r{notice.author}"
     first = outcome.delivered(author, notice.name).first() else continue
-    text.add("Notice {notice.name}, sent by {author} at tick {first.at}\n")
+    text.add("Notice {notice.name}, sent by {author} at tick {first.at}")
+    text.add(if notice.limit is some(limit) { ", hop limit {limit}\n" } else { "\n" })
     for field in notice.written {
       text.add("{field.name}={value_text(field.value)} ({field.kind.word})\n")
     }

@@ -1,7 +1,7 @@
 // Random small scenarios, kept as plain data for a model to read, and written out for the program.
 import codec
 import random { Rng }
-import ./notices { Field, Kind }
+import ./notices { Field, HopCount, HopLimit, Kind, NoticeCopy }
 
 // Any version may lack any field or rule, so even the newest may have retired some.
 const newest = 4
@@ -11,7 +11,15 @@ pub data WorldField { name: Text, kind: Kind, versions: List<Int>, is_renewed: B
 // With no pairs of values, the rule keeps any value.
 pub data WorldRule { from: Text, to: Text, versions: List<Int>, pairs: List<(List<u8>, List<u8>)> }
 
-pub data WorldNotice { name: Text, author: Int, written: List<Field> }
+pub data WorldNotice { name: Text, author: Int, written: List<Field>, limit: HopLimit? }
+
+// The copy that its author writes.
+pub fn WorldNotice.first_copy(self) -> NoticeCopy {
+  NoticeCopy { notice: @name, fields: @written, hops: @limit.map(limit => HopCount { limit }) }
+}
+
+// Whether a copy may cross this many links.
+pub fn WorldNotice.allows(self, links: Int) -> Bool { links <= (@limit else links) }
 
 pub fn WorldNotice.written_by(self, relay: Int) -> [Field] {
   if relay == @author { @written } else { [] }
@@ -125,6 +133,7 @@ fn world_without_steps(edit rng: Rng, shape: Shape) -> World {
 }
 
 // Any relay writes a notice, with some of the fields that it understands by then, in any order.
+// Some have a hop limit, which may be too high to matter.
 fn World.add_notice(edit self, edit rng: Rng, at: Int, versions: [Int]) {
   author = rng.below(versions.size)
   var written = List<Field>()
@@ -136,8 +145,10 @@ fn World.add_notice(edit self, edit rng: Rng, at: Int, versions: [Int]) {
   rng.shuffle(edit written)
   name = "n{@notices.size}"
   fields = written.map(field => "{field.name}={in_hex(field.value)}")
-  @text.add("at {at} send {name} from r{author} {fields.join(" ")}\n")
-  @notices.push(WorldNotice { name, author, written })
+  limit = if rng.chance(0.4) { HopLimit.of(rng.between(1, versions.size)) } else { none }
+  hops = limit.map(most => " hops {most}") else ""
+  @text.add("at {at} send {name} from r{author}{hops} {fields.join(" ")}\n")
+  @notices.push(WorldNotice { name, author, written, limit })
 }
 
 // A world in which up to three notices spread at about the same time, and nothing changes.
@@ -198,11 +209,13 @@ pub fn World.is_meant_for(self, notice: WorldNotice, field: Field, relay: Int) -
   @goes_far(field) or relay == notice.author or @hops().has((notice.author, relay))
 }
 
-pub fn World.has_route(self, from: Int, to: Int) -> Bool {
+// Whether some route joins them, of no more than `max_links`.
+pub fn World.has_route(self, from: Int, to: Int, max_links: Int? = none) -> Bool {
   var reached: List<Int> = [from]
-  for _ in @versions {
+  for _ in 0..(max_links else @versions.size) {
+    before = copy reached
     for (a, b) in @hops() {
-      if reached.has(a) { reached.push_unique(b) }
+      if before.has(a) { reached.push_unique(b) }
     }
   }
 
