@@ -10,10 +10,14 @@ pub type CopyId = Size
 // All that decides what a relay sends, apart from the neighbor's version.
 data Sending { held: CopyId, sender: VersionId, is_author: Bool }
 
-data Unsent { from: RelayId, held: CopyId, field_count: Size }
+// `crossed` is 0 if there's no hop limit.
+data Unsent { from: RelayId, held: CopyId, crossed: Size, field_count: Size }
 
-// Fuller copies go first, so that those they cover don't have to go at all.
-fn is_fuller(a: Unsent, b: Unsent) -> Bool { a.field_count > b.field_count }
+// Copies with the most hops left go first, and then fuller ones, so that those they cover don't
+// have to go at all.
+fn goes_first(a: Unsent, b: Unsent) -> Bool {
+  if a.crossed == b.crossed { a.field_count > b.field_count } else { a.crossed < b.crossed }
+}
 
 // One notice, which is spread again for each plan. The same copies and hops keep coming up, so each
 // is only worked out once.
@@ -42,8 +46,8 @@ pub fn Flood.spread(edit self, versions: [VersionId]) -> List<List<CopyId>> {
   var shelves = List.filled(versions.size, List<CopyId>())
   shelves[@author].push(0)
   var offered = copy shelves, unsent = Heap<Unsent>()
-  unsent.push(@unsent(@author, 0), is_fuller)
-  while unsent.pop(is_fuller) is some(Unsent { from, held, .. }) {
+  unsent.push(@unsent(@author, 0), goes_first)
+  while unsent.pop(goes_first) is some(Unsent { from, held, .. }) {
     // A fuller copy has taken its place, and goes at least as far.
     if not shelves[from].has(held) { continue }
     sending = Sending { held, sender: versions[from], is_author: from == @author }
@@ -53,7 +57,7 @@ pub fn Flood.spread(edit self, versions: [VersionId]) -> List<List<CopyId>> {
       sent = by_receiver[versions[to]] else continue
       if offered[to].has(sent) { continue }
       offered[to].push(sent)
-      if @shelve(edit shelves[to], sent) { unsent.push(@unsent(to, sent), is_fuller) }
+      if @shelve(edit shelves[to], sent) { unsent.push(@unsent(to, sent), goes_first) }
     }
   }
 
@@ -61,7 +65,8 @@ pub fn Flood.spread(edit self, versions: [VersionId]) -> List<List<CopyId>> {
 }
 
 fn Flood.unsent(self, from: RelayId, held: CopyId) -> Unsent {
-  Unsent { from, held, field_count: @copies.key_at(held).fields.size }
+  contents = @copies.key_at(held)
+  Unsent { from, held, crossed: contents.hops?.crossed else 0, field_count: contents.fields.size }
 }
 
 fn Flood.adapt(edit self, sending: Sending) {
@@ -76,7 +81,7 @@ fn Flood.adapt(edit self, sending: Sending) {
   })
 }
 
-// Copies with the same fields get the same number, whatever their order.
+// Copies with the same fields and hop count get the same number, whatever the fields' order.
 fn Flood.id_of(edit self, take held: NoticeCopy) -> CopyId {
   held.fields.sort_by(field => (field.original_name(), field.name[..], field.value[..]))
   if @copies.add(held) {

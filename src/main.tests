@@ -186,6 +186,96 @@ test "--plan comes after the trace and the report, and doesn't change them" with
   })
 }
 
+test "--plan upgrades a relay if the way around it is too long" with scenarios {
+  input = """
+    field zone essential versions 1+
+    field area essential versions 3+
+    translate area to zone versions 3+ "riverbank"="north"
+    relay town version 3
+    relay mill version 1
+    relay ridge version 3
+    relay school version 3
+    relay farm version 3
+    link town mill
+    link mill farm
+    link town ridge
+    link ridge school
+    link school farm
+    at 10 send fire from town hops 2 area="hilltop"
+    """
+  stdout = """
+    Notice fire, sent by town at tick 10, hop limit 2
+      area="hilltop" (essential)
+
+      relay   version  got it at  area
+      mill    1        never
+      ridge   3        11         intact
+      school  3        12         intact
+      farm    3        never
+
+      Without the notice: farm, mill
+        mill (version 1) doesn't understand area, and a neighbor has no translation for it
+        it reached its hop limit at school
+
+    Relays in the way
+      relay  version  doesn't understand  hindered
+      mill   1        area                fire
+
+    Settled at tick 13. Packets: 24 sent, 0 lost.
+
+    Plan for version 3: upgrade mill
+      Wants met: 4 of 6 now, 6 with the plan
+
+    """
+  with_tool(() => {
+    expect run_command("--plan 3", input: input) == CommandResult { stdout }
+  })
+}
+
+test "--plan can't help a relay that's too far away" with scenarios {
+  input = """
+    field zone essential versions 1+
+    field area essential versions 3+
+    translate area to zone versions 3+ "riverbank"="north"
+    relay town version 3
+    relay ridge version 3
+    relay mill version 1
+    relay farm version 3
+    relay barn version 3
+    link town ridge
+    link ridge mill
+    link mill farm
+    link ridge barn
+    at 5 cut ridge barn
+    at 10 send fire from town hops 1 area="hilltop"
+    """
+  stdout = """
+    Notice fire, sent by town at tick 10, hop limit 1
+      area="hilltop" (essential)
+
+      relay  version  got it at  area
+      ridge  3        11         intact
+      mill   1        never
+      farm   3        never
+      barn   3        never
+
+      Without the notice: farm, mill
+        it reached its hop limit at ridge
+      Without the notice: barn
+        it reached its hop limit at ridge
+
+    Settled at tick 12. Packets: 18 sent, 0 lost.
+
+    Plan for version 3: no upgrades
+      Wants met: 2 of 6 now, 2 with the plan
+      Still without fire: mill, farm, barn
+
+    """
+  with_tool(() => {
+    expect run_command("--plan 3", input: input) == CommandResult { stdout }
+  })
+}
+
 test "--plan takes any version, and nothing else" with scenarios {
   with_tool(() => {
     expect run_command("--plan 4294967295", input: "").stdout.ends_with(

@@ -14,7 +14,7 @@ def seconds_used():
     return usage.ru_utime + usage.ru_stime
 
 
-def plan_for(old):
+def plan_for(old, hops=""):
     lines = [
         "field zone essential versions 1+",
         "field area essential versions 2+",
@@ -31,7 +31,7 @@ def plan_for(old):
         if y > 0:
             lines.append(f"link r{x}.{y} r{x}.{y - 1} loss 30% delay 1-5")
     for y in range(5):
-        lines.append(f'at 0 send n{y} from r0.{y} area="marsh" map=0x00ff battery="80"')
+        lines.append(f'at 0 send n{y} from r0.{y} {hops} area="marsh" map=0x00ff battery="80"')
 
     start = seconds_used()
     printed = subprocess.run(
@@ -44,11 +44,15 @@ def plan_for(old):
 
 # All 4,096 plans are tried. Of the 187 new recipients, the 88 beyond the wall lack area and battery.
 wall = {(WALL, y) for y in range(HEIGHT)}
-plan = plan_for(wall | {(WIDTH - 1, 0), (WIDTH - 1, HEIGHT - 1)})
+old = wall | {(WIDTH - 1, 0), (WIDTH - 1, HEIGHT - 1)}
+plan = plan_for(old)
 assert plan == [
     "Plan for version 2: upgrade r10.0",
     f"  Wants met: {5 * (4 * 187 - 2 * 88)} of {5 * 4 * 187} now, {5 * 4 * 187} with the plan",
 ], plan
+
+# A limit that's never reached changes nothing, though every copy is counted.
+assert plan_for(old, "hops 4294967295") == plan
 
 # Only the first and last columns are new, so a route has to cross the 18 between them.
 plan = plan_for({(x, y) for x, y in GRID if 0 < x < WIDTH - 1})
