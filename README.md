@@ -71,7 +71,7 @@ beside `intact`, and `--trace` shows them.
 | `translate FIELD to FIELD versions LIST [VALUE=VALUE ...]` | These versions have the rule. With no values, it keeps the bytes |
 | `relay NAME version N` | A relay, and the version that it starts on |
 | `link RELAY RELAY [loss N%] [delay TICKS]` | A two-way link. The loss is 0 to 99%, and the delay, such as `2` or `1-5`, is 1 by default |
-| `at TICK send NOTICE from RELAY [FIELD=VALUE ...]` | The relay writes a notice, for all the others |
+| `at TICK send NOTICE from RELAY [hops N] [FIELD=VALUE ...]` | The relay writes a notice, for all the others, or for those that it can reach in N hops |
 | `at TICK upgrade RELAY to N` | The relay changes version. A lower one is a rollback |
 | `at TICK cut RELAY RELAY`, `at TICK mend RELAY RELAY` | The link goes down, or comes back |
 
@@ -92,6 +92,37 @@ add fields don't do this.
 The rules that a relay follows are in src/relay.stet and src/forwarding.stet. NOTES.md has the
 choices that the spec left open.
 
+## A hop limit
+    at 10 send flood from town hops 2 text="Leave now"
+
+No copy of this notice crosses more than 2 links. N goes from 1 to 4,294,967,295, and comes before the
+fields, one of which may still be named `hops`.
+
+Each copy counts the links that it has crossed since the author wrote the notice. A repeated offer adds
+nothing, and no translation, dropped or renewed field, upgrade or mend restarts the count. A copy that
+has crossed N links is acted on as usual, but is offered to nobody. On a chain from town through mill
+and farm to barn, that gives
+
+    Notice flood, sent by town at tick 10, hop limit 2
+      text="Leave now" (essential)
+
+      relay  version  got it at  text
+      mill   1        11         intact
+      farm   1        12         intact
+      barn   1        never
+
+      Without the notice: barn
+        it reached its hop limit at farm
+
+The reason names the relay where a copy stopped. It's the only one given for that copy, even if the
+next link is cut or an old relay would have hindered it, and it puts nobody in `Relays in the way`. In
+`--trace`, each offer of the notice ends like `(hop 1 of 2)`, which counts the link being crossed.
+
+The first copy to come may have taken a long route. If one with more hops left follows, the relay acts
+on that too and forwards it, and `got it at` has both ticks. So losses and delays don't decide who's
+left out, but they cost more packets: up to 2.5 times as many as with no limit, on the large lossy
+networks that were tried.
+
 ## Which relays to upgrade
 The report blames every relay in the way, even one that only hinders itself. `--plan V` says which
 relays to put on version V, for the sake of those already on V or above.
@@ -107,6 +138,8 @@ It takes the versions and cut links as the run leaves them, also under `--until`
 then is judged as if it were sent afresh, with nothing remembered, until all settled. That goes for
 `now` too, so it can differ from the report. Losses, delays and the seed never change the plan. To try
 one out, change the `relay` lines. After an `upgrade` step, a neighbor may still go by an old hello.
+A notice keeps its hop limit, which changes nobody's wants, so a relay that's too far away is `Still
+without`.
 
 The *candidates* are the relays below V. Each other recipient *wants* each notice, and `intact` for
 each of its fields that the relay understands and that's meant to come that far. A plan never does
@@ -130,7 +163,8 @@ upgrades that only help together.
 A plan for 200 relays with 5 notices takes a second or two, with up to 10 links for each relay. It
 takes longest with just 12 candidates, and is slower where the run itself is. With six generations and
 three chains of translations, a run of 4 s took 6 s more to plan. With every pair of relays linked, a
-run of 6 s did too. For 2,500 relays, a plan takes 15 to 20 s.
+run of 6 s did too. For 2,500 relays, a plan takes 15 to 20 s. Under a hop limit that's seldom
+reached, a run takes two or three times as long, and a plan up to twice.
 
 ## What's proved
 These hold for one relay, whatever events reach it and in whatever order.
@@ -138,10 +172,13 @@ These hold for one relay, whatever events reach it and in whatever order.
 - It never delivers a copy with an essential field that it can't understand, or forwards anything from
   one. A translation that it writes may be to a field that it has retired. It never offers an essential
   field to a neighbor that can't understand it, going by what it has learned of that neighbor.
-- A stripped copy never shuts out a fuller one. If the relay can understand a copy, and holds none
-  that has all of its fields, it delivers it. It also offers it, less the one-hop fields that end
-  there, to each neighbor that it knows can understand it, as it is or translated, and that hasn't
-  confirmed a copy as full.
+- Each copy that it offers counts just one link more than a copy that it took in, has the same hop
+  limit, and is within that limit. If the one has no limit, neither has the other.
+- A stripped copy never shuts out a fuller one, and nor does a copy shut out one that came a shorter
+  way under the same limit. If the relay can understand a copy, and holds none that has all of its
+  fields and as many hops left, it delivers it. Unless it's at its limit, it also offers it, less the
+  one-hop fields that end there, to each neighbor that it knows can understand it, as it is or
+  translated, and that hasn't confirmed a copy as good.
 - It makes those offers again at each timeout, when a link comes up, when it's upgraded, and when it
   hears that the neighbor has been.
 - It only ignores a copy that it can understand if it holds one that's as good. That one can cross any
@@ -164,9 +201,9 @@ It's also proved that:
   and has just the rules that list it.
 - No rule in a scenario joins fields of different kinds. If a one-hop field isn't `renewed`, no version
   renews anything that it can be translated to, by any chain of rules.
-- Given one copy and one hop, someone is blamed whenever the copy or a wanted field can't cross. The
-  blame is for a field of that copy, which the relay doesn't understand or, if it drops the field,
-  doesn't renew.
+- Given one copy and one hop, nobody is blamed if the copy is at its hop limit. Otherwise someone is,
+  whenever the copy or a wanted field can't cross. The blame is for a field of that copy, which the
+  relay doesn't understand or, if it drops the field, doesn't renew.
 - Given the copies that a relay acted on, the translations that are picked for a field's cell include
   each one of that field that contradicts the author. None is picked that wasn't in those copies.
   Recording the copies and printing the table are only tested.
@@ -192,10 +229,12 @@ the right abilities.
 - That the whole network settles with what a plain model says, whatever is lost, and that every offer
   is the model's through upgrades, rollbacks and cuts. The generated networks have up to 7 relays and
   3 notices from any author, with values of up to 400 bytes, and any version may lack any field or
-  rule. One more test runs 2,500 relays.
+  rule. Some of the notices have hop limits. One more test runs 2,500 relays.
+- That a copy's count is the number of links that it has really crossed, from the author on, and that
+  no relay gets a notice from further away than its limit.
 - The report, on those networks: its tables, that it accounts for all that was missed, that it finds
-  the hops to blame on every route, and that a relay which drops a field is only blamed if it doesn't
-  understand it.
+  the hops to blame on every route, where it gives the hop limit as a reason, and that a relay which
+  drops a field is only blamed if it doesn't understand it.
 - That each recipient's printed row, on those networks, shows every value that it got that contradicts
   the author, and no value that it didn't get.
 - That a whole plan does no harm and tells the truth. On generated networks of up to 7 relays, it's
