@@ -167,22 +167,23 @@ run of 6 s did too. For 2,500 relays, a plan takes 15 to 20 s. Under a hop limit
 reached, a run takes two or three times as long, and a plan up to twice.
 
 ## What's proved
-These hold for one relay, whatever events reach it and in whatever order.
+These hold for one relay, whatever events reach it and in whatever order. One copy is *as good* as
+another if it has all of its fields, no more essential ones, and at least as many hops left.
 - Each copy that it forwards has every pass-along field of the copy that it took in, byte for byte.
 - It never delivers a copy with an essential field that it can't understand, or forwards anything from
   one. A translation that it writes may be to a field that it has retired. It never offers an essential
   field to a neighbor that can't understand it, going by what it has learned of that neighbor.
-- Each copy that it offers counts just one link more than a copy that it took in, has the same hop
-  limit, and is within that limit. If the one has no limit, neither has the other.
-- A stripped copy never shuts out a fuller one, and nor does a copy shut out one that came a shorter
-  way under the same limit. If the relay can understand a copy, and holds none that has all of its
-  fields and as many hops left, it delivers it. Unless it's at its limit, it also offers it, less the
-  one-hop fields that end there, to each neighbor that it knows can understand it, as it is or
-  translated, and that hasn't confirmed a copy as good.
-- It makes those offers again at each timeout, when a link comes up, when it's upgraded, and when it
-  hears that the neighbor has been.
-- It only ignores a copy that it can understand if it holds one that's as good. That one can cross any
-  hop that the ignored copy could, and is still as good on the other side.
+- Forwarding never changes a copy's hop limit, or gives it one. Under a limit, each offer counts just
+  one link more than the copy that was taken in, and never more than the limit.
+- It delivers each copy that it can understand, unless it already holds one that's as good. So a
+  stripped copy never shuts out a fuller one, and one that came the long way never shuts out one with
+  more hops left. The copy that it holds can cross any link that the ignored one could, and is still as
+  good on the other side.
+- It offers each copy that it delivers, less the one-hop fields that end there, to each neighbor that it
+  knows can understand it, as it is or translated. The exceptions are a copy at its hop limit, and a
+  neighbor that has confirmed one as good.
+- If it still understands the copy, it makes those offers again at each timeout, when a link comes up,
+  when it's upgraded, and when it hears that the neighbor has been.
 - It only confirms a copy, by a receipt or in an offer, if it holds one that's as good, and it always
   will hold one. It sends a receipt for each offer that it can understand. It only takes a neighbor to
   have a copy on that neighbor's word.
@@ -203,25 +204,28 @@ It's also proved that:
   renews anything that it can be translated to, by any chain of rules.
 - Given one copy and one hop, nobody is blamed if the copy is at its hop limit. Otherwise someone is,
   whenever the copy or a wanted field can't cross. The blame is for a field of that copy, which the
-  relay doesn't understand or, if it drops the field, doesn't renew.
+  relay doesn't understand or, if it drops the field, doesn't renew. It isn't proved that the report
+  looks at the right hops, so a relay that's in the way may go unnamed.
 - Given the copies that a relay acted on, the translations that are picked for a field's cell include
   each one of that field that contradicts the author. None is picked that wasn't in those copies.
   Recording the copies and printing the table are only tested.
 
-And of a plan's parts:
+**That a whole plan is harmless, or the best, is only tested.** These parts of it are proved, each by
+itself. Working out who would get which copies, checking every recipient for harm, adding up the wants
+and joining the parts together are not.
 - Given the copies that a recipient gets with and without some upgrades, it counts as harmed in just
   the four ways above. A field's want is met just if it got the author's field and understands it.
   Unless it's harmed, a relay that stays on its version keeps each want that was met.
 - Upgrades are never judged harmless for a notice whose author would no longer understand it.
-- The list of plans to try has every set of the candidates. Of the choices that it's given, the pick
-  meets the most wants, then has the fewest upgrades, and then the earliest relays.
-- Given a judge that remembers nothing, the search only returns a plan that was judged harmless, and
-  the search among many candidates keeps its three promises. The real judge keeps a cache, so the two
-  together are only tested.
+- For up to 12 candidates, the list of plans to try has every set of them. Of the plans that are
+  compared, the winner meets the most wants, then has the fewest upgrades, and then the earliest relays.
+- The search only returns a plan that was judged harmless. With over 12 candidates, adding or dropping
+  one upgrade is judged no better, and nor does upgrading all meet more wants without harm. These proofs
+  assume that judging a plan remembers nothing, while the program keeps a cache.
 
-The proofs stop at one relay, one hop, one cell and those parts of a plan, and cover the calls that
-return. They don't say that a run ends, or that the network gives a relay its packets, its timeouts and
-the right abilities.
+The proofs stop at one relay, one hop, one cell and those parts of a plan. They don't say that a run
+ends or never crashes, or that the network gives a relay its packets, its timeouts and the right
+abilities.
 
 ## What's only tested
 - That the shortest chain of rules wins, and then the earlier rule.
