@@ -109,3 +109,78 @@ README.md, NOTES.md or an earlier closing note names each of these. I tried them
   `--trace` shows that town acts on it. The owner has ruled that the author gets no row. Is a line wanted?
 - **A contradiction can look like the author's value.** `"north"` with a zero-width space in it is
   printed as text, and reads as `"north"`. Should it be in hex, as control characters are?
+
+## 2027-01-07, at 8a12c18
+I looked where the review above didn't, and its three bugs are still open. On 1,200 random scenarios of
+20 to 36 relays, with upgrades, rollbacks, cuts and `--until`, every plan met its ticket's terms by a
+separate model. 690 of them had over 12 candidates. On 8,000 small ones that change as they run, no
+relay acted on an essential field that it didn't understand, no settled run left a copy unsent, and
+`--until` only cut the trace short. By hand I tried odd values and line endings, and the extremes of
+delays, ticks and seeds. I timed 5,000 notices, 300 fields, a value of 200 KB, a hub of 10,000, a
+rolling upgrade of 2,500, a flapping link, 99% loss and 200 versions that share a long table. None of
+that failed, and I saw no breach of the spec's three rules. The bugs are numbered on from those above.
+
+### Bug 4: with no hop limit, the old relay that drops a field goes unnamed, and the victim is blamed
+
+    field zone essential versions 1-3
+    field area essential versions 3+
+    field battery one-hop versions 2+ renewed
+    translate zone to area versions 3
+    relay town version 3
+    relay weir version 1
+    relay mill version 4
+    relay ridge version 3
+    relay farm version 2
+    link town weir
+    link town mill
+    link weir ridge
+    link mill ridge
+    link ridge farm
+    at 10 send flood from town zone="north" battery="80"
+
+**Right:** among farm's reasons, `weir (version 1) doesn't understand battery, so it drops that field`,
+and weir under `Relays in the way`. farm's only copy came by weir and ridge, and weir stripped it. With
+weir on version 2, farm has `battery` intact, and `--plan 2` says `upgrade weir`. SPEC.md has the command
+report "which older relays blocked the rest", and NOTES.md "the first obstacle on each route".
+
+**Did:** weir is blamed nowhere. `Relays in the way` has mill and farm, and the only reason is
+
+    Without battery as written: farm
+      farm (version 2) doesn't understand area, and a neighbor has no translation for it
+
+This looks like bug 1, but it needs no limit, cut or `--until`, so check a cure for that one against it.
+It's rare: a search of 30,000 small random scenarios for an unnamed relay that drops a field found
+none of this kind, and I built this one by hand.
+
+### Bug 5: the order of the `relay` lines makes a plan take minutes
+This prints a grid of 2,500 relays on two versions, with 5 notices, no translations and no limit.
+
+    print("field old essential versions 1\nfield battery one-hop versions 2+ renewed")
+    for n in range(2500): print(f"relay r{n} version {1 + (n + n // 50) % 2}")
+    for n in range(2500):
+        if n % 50: print(f"link r{n} r{n-1}")
+        if n >= 50: print(f"link r{n} r{n-50}")
+    print('at 10 send legacy from r0 old="x"')
+    for n in range(4): print(f'at 10 send n{n} from r2498 battery="80"')
+
+**Right:** `--plan 2` in about the "15 to 20 s" that README.md gives for 2,500 relays. With the `relay`
+lines reversed, it takes 16 s. The run alone takes 0.3 s.
+
+**Did:** 156 s, for a plan that meets just as many wants. A grid of 10 by 250 took 397 s, and a line of
+1,000 relays 104 s. With r1 as the four notices' author, those take 10 s and 0.4 s. A line of 200 takes
+under a second either way, so this doesn't miss the ticket's target for 200 relays.
+
+### For the owner to decide
+Each of these follows from README.md or NOTES.md. I tried them, and they could hurt.
+- **A harmless plan can change the place that an old relay is warned of.** Version 2 translates
+  `area="riverbank"` to `zone="north"`, and version 3 to `"south"`. mill (2) links town (3) to farm (3)
+  and barn (1), and drops a renewed `battery` (3+). When town sends both fields, `--plan 3` says
+  `upgrade mill`, and barn then acts on `"south"` in place of `"north"`. The author wrote no `zone`, so
+  that's no contradiction. Should the plan mention it?
+- **A later rollback rewrites the blame for a notice that has long been delivered.** On a chain of town
+  (2), mill (2) and farm (1), farm gets `area` as `zone` at tick 12, and is blamed for needing that.
+  Add `at 100 upgrade mill to 1`, and the only reason is that mill "holds the notice back", though it
+  held nothing back, and farm is no longer in the way. Is blame as of the end of the run wanted here?
+- **A row can say `intact` throughout, though the relay never had the notice as written.** In bug 4,
+  ridge has `zone` from one copy and `battery` from another. It's under no `Without`, and a plan counts
+  all its wants as met. Only `--trace` shows it. Should it be marked, for fields that belong together?
