@@ -511,6 +511,59 @@ test "a relay that strips a field isn't named once a copy that would do is past 
   })
 }
 
+test "a relay that strips a field is named, though the other copy that has it is blocked"
+    with scenarios {
+  input = """
+    field zone essential versions 1-3
+    field area essential versions 3+
+    field battery one-hop versions 2+ renewed
+    translate zone to area versions 3
+    relay town version 3
+    relay weir version 1
+    relay mill version 4
+    relay ridge version 3
+    relay farm version 2
+    link town weir
+    link town mill
+    link weir ridge
+    link mill ridge
+    link ridge farm
+    at 10 send flood from town zone="north" battery="80"
+    """
+  stdout = """
+    Notice flood, sent by town at tick 10
+      zone="north" (essential)
+      battery="80" (one-hop)
+
+      relay  version  got it at  zone             battery
+      weir   1        11         intact           unread
+      mill   4        11         as area="north"  intact
+      ridge  3        12, 12     intact           intact
+      farm   2        13         intact           missing
+
+      Without zone as written: mill
+        mill (version 4) doesn't understand zone, so it needs a translation
+      Without battery as written: farm
+        farm (version 2) doesn't understand area, and a neighbor has no translation for it
+        weir (version 1) doesn't understand battery, so it drops that field
+
+    Relays in the way
+      relay  version  doesn't understand  hindered
+      weir   1        battery             flood
+      mill   4        zone                flood
+      farm   2        area                flood
+
+    Settled at tick 14. Packets: 34 sent, 0 lost.
+
+    Plan for version 2: upgrade weir
+      Wants met: 7 of 8 now, 8 with the plan
+
+    """
+  with_tool(() => {
+    expect run_command("--plan 2", input: input) == CommandResult { stdout }
+  })
+}
+
 test "--plan takes any version, and nothing else" with scenarios {
   with_tool(() => {
     expect run_command("--plan 4294967295", input: "").stdout.ends_with(
