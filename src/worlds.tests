@@ -31,8 +31,9 @@ pub fn WorldNotice.is_contradicted_by(self, form: Field) -> Bool {
 }
 
 // In a world of generations, few fields are retired and few routes go around a relay, so upgrades
-// are often of use.
-pub type Shape = jumbled | generations
+// are often of use. A world of detours is a ring with few shortcuts, so its routes differ in
+// length.
+pub type Shape = jumbled | generations | detours
 
 pub data World {
   shape: Shape,
@@ -114,13 +115,15 @@ fn world_without_steps(edit rng: Rng, shape: Shape) -> World {
     for n in 0..3 { world.add_field(edit rng, "{kind.name}{n}", kind) }
   }
 
-  for relay in 0..rng.between(if shape is :jumbled { 2 } else { 6 }, 7) {
+  relay_count = rng.between(if shape is :jumbled { 2 } else { 6 }, 7)
+  for relay in 0..relay_count {
     world.versions.push(rng.between(1, newest))
     world.text.add("relay r{relay} version {world.versions[relay]}\n")
     for other in 0..relay {
       is_linked = match shape {
         :jumbled => not rng.chance(0.5)
         :generations => other == relay - 1 or rng.chance(0.1)
+        :detours => other == relay - 1 or relay - other == relay_count - 1 or rng.chance(0.1)
       }
 
       if not is_linked { continue }
@@ -145,7 +148,14 @@ fn World.add_notice(edit self, edit rng: Rng, at: Int, versions: [Int]) {
   rng.shuffle(edit written)
   name = "n{@notices.size}"
   fields = written.map(field => "{field.name}={in_hex(field.value)}")
-  limit = if rng.chance(0.4) { HopLimit.of(rng.between(1, versions.size)) } else { none }
+  limit = if @shape is :detours and rng.chance(0.6) {
+    HopLimit.of(rng.between(3, 5))
+  } else if rng.chance(0.4) {
+    HopLimit.of(rng.between(1, versions.size))
+  } else {
+    none
+  }
+
   hops = limit.map(most => " hops {most}") else ""
   @text.add("at {at} send {name} from r{author}{hops} {fields.join(" ")}\n")
   @notices.push(WorldNotice { name, author, written, limit })
