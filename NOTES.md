@@ -24,6 +24,8 @@
     that it counts and leaves just the named relays without, whatever is lost.
 12. No copy ever crosses more links than its notice's limit. Nothing restarts its count.
 13. A notice with no limit goes, and is reported, as if there were no such thing as a limit.
+14. A relay or link that's the only obstacle on a route within the limit is named for the relay that
+    went without at its end, unless a copy that would do is already past it.
 
 ## Other rules
 - A one-hop field goes one hop, unless it's `renewed`. Then each relay that understands it sends it one
@@ -59,11 +61,18 @@
 - Steps at the same tick happen in the order of their lines, and before that tick's packets arrive.
 - A run goes on until nothing more can happen. The same scenario and seed give the same report.
 - Versions, `unread` and blame are as of the end of the run. An essential field is never `unread`.
-- The report names the first obstacle on each route, so upgrading that relay may uncover another. A
-  newer relay is blamed like an older one, if its version has retired the field.
+- A route with several obstacles may have just one of them named, or none, so upgrading a relay may
+  uncover another. A newer relay is blamed like an older one, if its version has retired the field.
+- An old relay is a route's only obstacle if the rest would be clear once it understood the fields that
+  it's blamed for and the one that's wanted. It isn't imagined to have a later version's rules.
+- A relay that drops or holds back a copy gets no added reason for another copy that can't reach it.
+- A copy would do if it only has to wait to bring that recipient what it lacks. One that's still at the
+  relay in the way isn't past it. The links after another obstacle don't count as waiting.
+- Some routes that visit a relay twice count too, where a translation on the way is what gets through.
 - The hop limit isn't given as a reason for a redundant copy, or where another of that relay's copies
   would bring what's lacking, but for a cut or a lack of time. If one copy has reached its limit and
-  another is hindered, the old relays come first, then the limit, and then a cut link.
+  another is hindered, the old relays come first, then the limit, and then a cut link. The obstacles
+  from further back follow, nearest first.
 - The author has no row, since it knows what it wrote. If only the author gets a contradiction, only
   `--trace` shows it, and a plan that causes it does no harm.
 - A plan's relays are upgraded first if their neighbors have heard of it before a notice is sent. A

@@ -65,6 +65,12 @@ other bytes. It may be the same field, after a round trip, or another one. They'
 the order that they came, whether before or after the original. Other translations stay unlisted
 beside `intact`, and `--trace` shows them.
 
+Under each `Without`, the first reasons say why the nearest relays that have the thing didn't pass it
+on. Their copies may be of no use, so the report also looks further back. **If a route within the hop
+limit has just one obstacle, that's among the reasons too,** unless a copy that would do is already
+past it. An obstacle is an old relay, a cut link, or under `--until` a wait, which is named by the
+first link that's yet to be crossed. Routes that visit a relay twice may not count.
+
 | Line | Meaning |
 |-|-|
 | `field NAME KIND versions LIST [renewed]` | These versions understand the field. A LIST looks like `1,3-4,6+` |
@@ -115,8 +121,8 @@ and farm to barn, that gives
         it reached its hop limit at farm
 
 The reason names the relay where a copy stopped. It's the only one given for that copy, even if the
-next link is cut or an old relay would have hindered it, and it puts nobody in `Relays in the way`. In
-`--trace`, each offer of the notice ends like `(hop 1 of 2)`, which counts the link being crossed.
+next link is cut or an old relay would have hindered it, and it puts nobody in `Relays in the way`.
+Whatever alone blocks a route that's short enough is named after it. In `--trace`, each offer of the notice ends like `(hop 1 of 2)`, which counts the link being crossed.
 
 The first copy to come may have taken a long route. If one with more hops left follows, the relay acts
 on that too and forwards it, and `got it at` has both ticks. So losses and delays don't decide who's
@@ -205,7 +211,7 @@ It's also proved that:
 - Given one copy and one hop, nobody is blamed if the copy is at its hop limit. Otherwise someone is,
   whenever the copy or a wanted field can't cross. The blame is for a field of that copy, which the
   relay doesn't understand or, if it drops the field, doesn't renew. It isn't proved that the report
-  looks at the right hops, so a relay that's in the way may go unnamed.
+  looks at the right hops. Finding them is only tested.
 - Given the copies that a relay acted on, the translations that are picked for a field's cell include
   each one of that field that contradicts the author. None is picked that wasn't in those copies.
   Recording the copies and printing the table are only tested.
@@ -239,6 +245,8 @@ abilities.
 - The report, on those networks: its tables, that it accounts for all that was missed, that it finds
   the hops to blame on every route, where it gives the hop limit as a reason, and that a relay which
   drops a field is only blamed if it doesn't understand it.
+- That a route's only obstacle is named. A plain model tries every route from the author on those
+  networks, and checks that each reason from further back really is alone on some route.
 - That each recipient's printed row, on those networks, shows every value that it got that contradicts
   the author, and no value that it didn't get.
 - That a whole plan does no harm and tells the truth. On generated networks of up to 7 relays, it's

@@ -1,8 +1,12 @@
 // Who went without a notice or one of its fields, and what stood in the way at the end of the run.
+part routes
+
+import bitset { BitSet }
 import ./coverage { Coverage }
 import ./forwarding { Abilities, Hop, has_hops_left, stops }
+import ./mesh { RelayId, place_in }
 import ./network { Outcome }
-import ./notices { Field, NoticeCopy }
+import ./notices { Field, NoticeCopy, max_hop_limit }
 import ./scenario { Ends, Scenario, ends }
 import ./standard { Version }
 
@@ -16,8 +20,8 @@ pub type Effect =
 pub data Blame { relay: Text, field: Text, effect: Effect }
 pub type Obstacle = old_relay(Blame) | hop_limit(relay: Text) | cut(Ends) | under_way(Ends)
 
-// A connected group of relays that lack the same thing, with the first obstacle on each route to
-// them. It has no obstacles only if there's no route.
+// A connected group of relays that lack the same thing, with the obstacles at its edge, and then
+// those further back that are alone on a route to it. It has none only if there's no route.
 pub data Gap {
   field: Text?,  // none if it's the whole notice that they lack
   relays: List<Text>,
@@ -28,10 +32,11 @@ pub data Gap {
 pub type Survey {
   neighbors: Map<Text, List<Text>> = Map(),
   by_version: Map<Version, Abilities> = Map(),
+  chart: Chart,
 }
 
 pub fn Survey.new(scenario: Scenario, outcome: Outcome) -> Survey {
-  var survey = Survey {}
+  var survey = Survey { chart: Chart(scenario, outcome) }
   for relay, version in outcome.versions {
     survey.neighbors[relay] = []
     if not survey.by_version.has(version) {
@@ -66,6 +71,10 @@ fn Survey.gaps_in(self, coverage: Coverage, wanted: Field?) -> List<Gap> {
     gaps.push(Gap { field: wanted?.name, relays: relays.sorted(), obstacles: obstacles.keys() })
   }
 
+  // A field that's only for the author's neighbors has no longer routes.
+  if gaps.is_empty() or (wanted is some(field) and coverage.is_for_neighbors(field)) { return gaps }
+  var routes = Routes(self, coverage, wanted)
+  for edit gap in gaps { routes.complete(edit gap) }
   gaps
 }
 

@@ -1,6 +1,7 @@
 import random
 import ./model { can_act, delivered, is_within, links_crossed, model_hop }
 import ./network { run }
+import ./route_model { Search }
 import ./scenario { Tick, parse }
 import ./worlds { World, WorldNotice, changing_world, number_of, steady_world }
 
@@ -119,6 +120,83 @@ test "the limit is no reason if the same copy came a shorter way, or another cou
     == [:cut(ends("ridge", "barn"))]
 }
 
+// The reasons that barn and shed have no notice. Farm's only copy has come the long way, on its
+// third hop, and has yet to cross to barn.
+fn beyond_farm(hops: Str) -> List<Obstacle> {
+  lines = """
+    relay ridge version 3
+    relay school version 3
+    relay barn version 3
+    relay shed version 3
+    link town ridge
+    link ridge school
+    link school farm
+    link farm barn delay 9
+    link barn shed
+    at 20 send flood from town {hops} area="hilltop"
+    """
+  chain_gaps(lines, until: 25).first_where(gap => gap.relays == ["barn", "shed"])?.obstacles
+    else panic("they're in one gap")
+}
+
+test "a relay is named if the copy that's past it would do for one recipient but not the next" {
+  waiting = Obstacle.under_way(ends("farm", "barn"))
+  expect beyond_farm("hops 4") == [waiting, mill("area", :blocks)]
+  expect beyond_farm(each("hops 5", "hops 99", "")) == [waiting]
+}
+
+// The reasons that shed has no notice. The way around mill and weir uses up the hops at barn.
+fn beyond_barn(weir_version: Int) -> List<Obstacle> {
+  gaps = chain_gaps("""
+    relay weir version {weir_version}
+    relay barn version 3
+    relay shed version 3
+    link farm weir
+    link weir barn
+    link barn shed
+    {["a", "b", "c", "d"].map(name => "relay {name} version 3").join("\n")}
+    link town a
+    link a b
+    link b c
+    link c d
+    link d barn
+    at 20 send flood from town hops 5 area="hilltop"
+    """)
+  gaps.first_where(gap => gap.relays == ["shed"])?.obstacles else panic("shed is in a gap")
+}
+
+test "an old relay isn't named for a route that has another" {
+  expect beyond_barn(weir_version: 3) == [:hop_limit("barn"), mill("area", :blocks)]
+  expect beyond_barn(weir_version: 1) == [:hop_limit("barn")]
+}
+
+test "a relay that holds one copy back is named, though it has another that's on its way" {
+  lines = """
+    at 0 upgrade mill to 3
+    at 0 cut mill farm
+    relay weir version 1
+    link mill weir
+    at 5 send flood from town area="riverbank"
+    at 20 upgrade mill to 1
+    at 30 mend mill farm
+    """
+  expect chain_gaps(lines, until: 30)[0].obstacles
+    == [:under_way(ends("mill", "farm")), mill("area", :withholds)]
+}
+
+test "a relay that drops a field isn't also named for another copy that can't reach it" {
+  lines = """
+    field depth essential versions 2+
+    translate depth to zone versions 3+
+    relay ridge version 2
+    link town ridge
+    link ridge mill
+    at 5 send flood from town depth="3" battery="80"
+    """
+  expect chain_gaps(lines).last()
+    == Gap { field: "battery", relays: ["farm"], obstacles: [mill("battery", :drops)] }
+}
+
 // One notice in a generated world, at the end of a run.
 data Ending { world: read World, notice: read WorldNotice, outcome: read Outcome }
 
@@ -187,13 +265,18 @@ fn Ending.obstacles(self, a: Int, b: Int, wanted: Field?) -> List<Obstacle> {
   found
 }
 
-// Each route's obstacles are named, and no others.
+// The obstacles at the gap's edge come first. Any other is alone on some route, and is named once.
 fn Ending.check_obstacles(self, gap: Gap) {
   wanted = @notice.written.first_where(field => gap.field == field.name)
+  search = Search(@world, @notice, @outcome, gap)
   for relay in gap.relays {
     expected = @last_hops(number_of(relay), wanted).flat_map(((a, b)) => @obstacles(a, b, wanted))
-    expect Set.of(gap.obstacles) == Set.of(expected)
+    at_edge = Set.of(expected)
+    expect Set.of(gap.obstacles.first_items(at_edge.size)) == at_edge
+    for added in gap.obstacles[at_edge.size..] { expect search.is_alone_on_a_route(gap, added) }
   }
+
+  expect Set.of(gap.obstacles).size == gap.obstacles.size
 }
 
 fn check_gaps(world: World, notice: WorldNotice, outcome: Outcome, gaps: [Gap]) {
@@ -227,8 +310,8 @@ test "all that's missed is accounted for once, and nobody is blamed for what it 
 ) {
   set_time_limit(120s)
   var rng = random.new(seed)
-  for _ in 0..10 {
-    world = changing_world(edit rng)
+  for round in 0..20 {
+    world = changing_world(edit rng, if round < 10 { :jumbled } else { :detours })
     scenario = parse(world.text)
     outcome =
       run(scenario, seed, if rng.chance(0.3) { rng.between(10, 40) } else { none }, (_, _) => {})
@@ -247,8 +330,8 @@ test "all that's missed is accounted for once, and nobody is blamed for what it 
 test "if nothing changes, losses and delays don't change the reasons" (seed: Int) {
   set_time_limit(120s)
   var rng = random.new(seed)
-  for _ in 0..10 {
-    world = steady_world(edit rng)
+  for round in 0..20 {
+    world = steady_world(edit rng, if round < 10 { :jumbled } else { :detours })
     scenario = parse(world.text)
     outcomes = [seed, rng.below(1000)].map(each => run(scenario, each, none, (_, _) => {}))
     for notice in world.notices {

@@ -173,6 +173,57 @@ fn Search.check_routes(self, gap: Gap) -> Set<Text> {
   hidden
 }
 
+// A copy that has been helped past an obstacle, and the real ones that it has met since.
+data Convoy { helped: Position, real: List<Position> }
+
+fn Search.advance(self, convoy: Convoy, to: Int) -> Convoy? {
+  if @is_cut(convoy.helped.relay, to) { return none }
+  real = Set.of(convoy.real.filter_map(held => @step(held, to)) + @held_by(to)).keys()
+  Convoy { helped: try @step(convoy.helped, to), real }
+}
+
+// Whether a helped copy gets into the gap by some route on which no real copy does.
+fn Search.needs_help(self, gap: Gap, convoys: [Convoy]) -> Bool {
+  var reached = Set.of(convoys), done = 0
+  while done < reached.size {
+    convoy = copy reached.key_at(done)
+    done += 1
+    if gap.relays.has("r{convoy.helped.relay}") and convoy.real.is_empty() { return true }
+    for (a, b) in @world.hops() {
+      if a == convoy.helped.relay { reached.add(@advance(convoy, b) else continue) }
+    }
+  }
+
+  false
+}
+
+// Where a real copy would get on this link and the next, if the obstacle were all that's in its
+// way.
+fn Search.help(self, held: Position, to: Int, obstacle: Obstacle) -> List<Convoy> {
+  link = ends("r{held.relay}", "r{to}")
+  :old_relay(blame) = obstacle else {
+    if obstacle != (if @is_cut(held.relay, to) { :cut(link) } else { :under_way(link) }) {
+      return []
+    }
+
+    return [Convoy { helped: @step(held, to) else return [], real: @held_by(to) }]
+  }
+
+  (relay, lesson) = (number_of(blame.relay), @lesson(held, to))
+  if @step(held, to) is not none or not lesson.has(blame.field) { return [] }
+  taught = @teaching(relay, lesson)
+  first = taught.advance(Convoy { helped: held, real: [] }, to) else return []
+  if relay != to { return [first] }
+  [first]
+    + @world.hops().filter(((a, _)) => a == to).filter_map(((_, b)) => taught.advance(first, b))
+}
+
+// Whether the obstacle is alone on some route to the gap, which may visit a relay twice.
+pub fn Search.is_alone_on_a_route(self, gap: Gap, obstacle: Obstacle) -> Bool {
+  @needs_help(gap, @world.hops()
+    .flat_map(((a, b)) => { @held_by(a).flat_map(held => @help(held, b, obstacle)) }))
+}
+
 fn check_some_world(edit rng: Rng) -> Set<Text> {
   world = changing_world(edit rng, if rng.chance(0.8) { :detours } else { :jumbled })
   scenario = parse(world.text)

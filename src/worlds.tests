@@ -162,8 +162,8 @@ fn World.add_notice(edit self, edit rng: Rng, at: Int, versions: [Int]) {
 }
 
 // A world in which up to three notices spread at about the same time, and nothing changes.
-pub fn steady_world(edit rng: Rng) -> World {
-  var world = world_without_steps(edit rng, :jumbled)
+pub fn steady_world(edit rng: Rng, shape: Shape = :jumbled) -> World {
+  var world = world_without_steps(edit rng, shape)
   for _ in 0..rng.between(1, 3) { world.add_notice(edit rng, rng.below(15), world.versions) }
   world
 }
