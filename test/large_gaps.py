@@ -1,18 +1,8 @@
 #!/usr/bin/env python3
 # Looks for what's in the way among 10,000 relays, which mustn't take much longer than the run.
-import os
 import random
-import resource
-import subprocess
 
-
-def timed(lines, *args):
-    start = resource.getrusage(resource.RUSAGE_CHILDREN).ru_utime
-    report = subprocess.run(
-        [os.environ["PROGRAM"], *args], input="\n".join(lines), capture_output=True, text=True, check=True
-    ).stdout
-    return resource.getrusage(resource.RUSAGE_CHILDREN).ru_utime - start, report
-
+from timing import timed
 
 # A grid that's stopped early has thousands of relays waiting, for copies in two forms.
 SIDE = 100

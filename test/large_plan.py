@@ -1,17 +1,10 @@
 #!/usr/bin/env python3
 # Plans for 200 relays with 5 notices, which has to take under 10 seconds. They're a lossy grid, which
 # a wall of old ones splits down the middle.
-import os
-import resource
-import subprocess
+from timing import timed
 
 WIDTH, HEIGHT, WALL = 20, 10, 10
 GRID = [(x, y) for y in range(HEIGHT) for x in range(WIDTH)]
-
-
-def seconds_used():
-    usage = resource.getrusage(resource.RUSAGE_CHILDREN)
-    return usage.ru_utime + usage.ru_stime
 
 
 def plan_for(old, hops=""):
@@ -33,12 +26,8 @@ def plan_for(old, hops=""):
     for y in range(5):
         lines.append(f'at 0 send n{y} from r0.{y} {hops} area="marsh" map=0x00ff battery="80"')
 
-    start = seconds_used()
-    printed = subprocess.run(
-        [os.environ["PROGRAM"], "--plan", "2"],
-        input="\n".join(lines), capture_output=True, text=True, check=True,
-    ).stdout
-    assert seconds_used() - start < 10
+    seconds, printed = timed(lines, "--plan", "2")
+    assert seconds < 10
     return printed.split("\n\n")[-1].splitlines()
 
 
