@@ -1,5 +1,6 @@
 import random
 import ./network { run }
+import ./notices { HopCount, HopLimit, max_hop_limit }
 import ./samples { essential, flood, one_hop }
 import ./scenario { parse }
 import ./standard { Version }
@@ -51,6 +52,31 @@ test "a flood ends as a real run does, whatever is lost and whatever it spread b
         got = outcome.delivered("r{relay}", notice.name).map(delivery => delivery.contents)
         expect are_as_full(afresh.copies_of(shelf), got)
       }
+    }
+  }
+}
+
+// A plan spreads a notice thousands of times, and is only quick if the same few copies recur.
+test "a limit that stops nothing gives a flood no more to work out" (seed: Int) {
+  set_time_limit(120s)
+  var rng = random.new(seed)
+  for _ in 0..10 {
+    world = steady_world(edit rng)
+    scenario = parse(world.text)
+    mesh = Mesh(scenario, run(scenario, seed, none, (_, _) => {}), Version(rng.between(1, 4)))
+    for notice in world.notices {
+      counts: [HopCount?; 2] = [
+        none,
+        HopCount { limit: HopLimit(rng.between(1000, max_hop_limit)) },
+      ]
+      work = counts.map(hops => {
+        var afresh = Flood(mesh, notice.author, NoticeCopy { ..notice.first_copy(), hops })
+        _ = afresh.spread(mesh.versions)
+        _ = afresh.spread(mesh.versions_with(mesh.candidates))
+        (afresh.copies.size, afresh.adapted.size)
+      })
+
+      expect work[0] == work[1]
     }
   }
 }
