@@ -1,8 +1,9 @@
 // Where a notice ends up if it's sent afresh. Losses and delays only change when a copy comes, so
 // this has no packets or time. It takes each copy over each link, as a relay would send it.
+import bitset { BitSet }
 import ./forwarding { Hop }
 import ./mesh { Mesh, RelayId, VersionId, place_in }
-import ./notices { Field, NoticeCopy }
+import ./notices { Field, HopLimit, NoticeCopy, max_hop_limit }
 
 // A copy's place in a flood's `copies`.
 pub type CopyId = Size
@@ -10,30 +11,46 @@ pub type CopyId = Size
 // All that decides what a relay sends, apart from the neighbor's version.
 data Sending { held: CopyId, sender: VersionId, is_author: Bool }
 
-// `crossed` is 0 if there's no hop limit.
 data Unsent { from: RelayId, held: CopyId, crossed: Size, field_count: Size }
 
-// Copies with the most hops left go first, and then fuller ones, so that those they cover don't
-// have to go at all.
+// Fuller copies go first, so that those they cover don't have to go at all.
 fn goes_first(a: Unsent, b: Unsent) -> Bool {
-  if a.crossed == b.crossed { a.field_count > b.field_count } else { a.crossed < b.crossed }
+  if a.field_count == b.field_count { a.crossed < b.crossed } else { a.field_count > b.field_count }
 }
 
+// How far one spread has come.
+data Progress {
+  versions: List<VersionId>,
+  shelves: List<List<CopyId>>,
+  offered: BitSet = BitSet(),  // has a place for each copy at each relay
+}
+
+fn Progress.new(versions: [VersionId], author: RelayId) -> Progress {
+  var shelves = List.filled(versions.size, List<CopyId>())
+  shelves[author].push(0)
+  Progress { versions, shelves }
+}
+
+// The copies that one has been compared with, and those of them that it covers.
+data Comparisons { compared: BitSet = BitSet(), covered: BitSet = BitSet() }
+
 // One notice, which is spread again for each plan. The same copies and hops keep coming up, so each
-// is only worked out once.
+// is only worked out once. Its copies have no hop counts, or there would be many more to work out.
 pub type Flood {
   mesh: read Mesh,
   author: RelayId,
+  limit: HopLimit,
   copies: Set<NoticeCopy> = Set(),  // all that have come up, beginning with the author's
   essentials: Set<List<Field>> = Set(),
   essentials_of: List<Size> = [],                // by copy, as a place in `essentials`
   adapted: Map<Sending, List<CopyId?>> = Map(),  // by the neighbor's version
-  covering: Map<(CopyId, CopyId), Bool> = Map(),
+  covering: List<Comparisons> = [],              // by copy
 }
 
 pub fn Flood.new(mesh: Mesh, author: RelayId, written: NoticeCopy) -> Flood {
-  var flood = Flood { mesh, author }
-  _ = flood.id_of(written)
+  // No route is long enough to tell the highest limit from none.
+  var flood = Flood { mesh, author, limit: written.hops?.limit else max_hop_limit }
+  _ = flood.id_of(NoticeCopy { ..written, hops: none })
   flood
 }
 
@@ -43,30 +60,61 @@ pub fn Flood.copies_of(self, ids: [CopyId]) -> List<NoticeCopy> {
 
 // The fullest copies that each relay holds once all has settled, if they're on these versions.
 pub fn Flood.spread(edit self, versions: [VersionId]) -> List<List<CopyId>> {
-  var shelves = List.filled(versions.size, List<CopyId>())
-  shelves[@author].push(0)
-  var offered = copy shelves, unsent = Heap<Unsent>()
-  unsent.push(@unsent(@author, 0), goes_first)
-  while unsent.pop(goes_first) is some(Unsent { from, held, .. }) {
-    // A fuller copy has taken its place, and goes at least as far.
-    if not shelves[from].has(held) { continue }
-    sending = Sending { held, sender: versions[from], is_author: from == @author }
-    if not @adapted.has(sending) { @adapt(sending) }
-    by_receiver = @adapted[sending]
-    for to in @mesh.neighbors[from] {
-      sent = by_receiver[versions[to]] else continue
-      if offered[to].has(sent) { continue }
-      offered[to].push(sent)
-      if @shelve(edit shelves[to], sent) { unsent.push(@unsent(to, sent), goes_first) }
-    }
-  }
-
-  shelves
+  @spread_fullest_first(versions) else @spread_hop_by_hop(versions)
 }
 
-fn Flood.unsent(self, from: RelayId, held: CopyId) -> Unsent {
-  contents = @copies.key_at(held)
-  Unsent { from, held, crossed: contents.hops?.crossed else 0, field_count: contents.fields.size }
+// This sends far fewer copies, but it lets one that came the long way shut out one with more hops
+// left. That only matters if the limit then stops something, and in that case it returns none.
+fn Flood.spread_fullest_first(edit self, versions: [VersionId]) -> List<List<CopyId>>? {
+  var progress = Progress(versions, @author)
+  var unsent = Heap<Unsent>()
+  var news = List<(RelayId, CopyId)>()
+  unsent.push(@unsent(@author, 0, crossed: 0), goes_first)
+  while unsent.pop(goes_first) is some(Unsent { from, held, crossed, .. }) {
+    // A fuller copy has taken its place, and goes at least as far.
+    if not progress.shelves[from].has(held) { continue }
+    @send(edit progress, from, held, edit news)
+    if crossed == @limit and not news.is_empty() { return none }
+    for (to, sent) in news { unsent.push(@unsent(to, sent, crossed + 1), goes_first) }
+    news.clear()
+  }
+
+  progress.shelves
+}
+
+// Each round crosses one more link, so no copy has more hops left than those that came before it.
+fn Flood.spread_hop_by_hop(edit self, versions: [VersionId]) -> List<List<CopyId>> {
+  var progress = Progress(versions, @author), news: List<(RelayId, CopyId)> = [(@author, 0)]
+  for _ in 0..@limit {
+    if news.is_empty() { break }
+    for (from, held) in replace(edit news, []) { @send(edit progress, from, held, edit news) }
+    news.retain(((relay, held)) => progress.shelves[relay].has(held))
+  }
+
+  progress.shelves
+}
+
+fn Flood.unsent(self, from: RelayId, held: CopyId, crossed: Size) -> Unsent {
+  Unsent { from, held, crossed, field_count: @copies.key_at(held).fields.size }
+}
+
+// Offers a copy to each of a relay's neighbors, and adds what they shelve to `news`.
+fn Flood.send(
+  edit self,
+  edit progress: Progress,
+  from: RelayId,
+  held: CopyId,
+  edit news: List<(RelayId, CopyId)>,
+) {
+  versions = progress.versions
+  sending = Sending { held, sender: versions[from], is_author: from == @author }
+  if not @adapted.has(sending) { @adapt(sending) }
+  by_receiver = @adapted[sending]
+  for to in @mesh.neighbors[from] {
+    sent = by_receiver[versions[to]] else continue
+    if not progress.offered.add(sent * versions.size + to) { continue }
+    if @shelve(edit progress.shelves[to], sent) { news.push((to, sent)) }
+  }
 }
 
 fn Flood.adapt(edit self, sending: Sending) {
@@ -81,11 +129,12 @@ fn Flood.adapt(edit self, sending: Sending) {
   })
 }
 
-// Copies with the same fields and hop count get the same number, whatever the fields' order.
+// Copies with the same fields get the same number, whatever the fields' order.
 fn Flood.id_of(edit self, take held: NoticeCopy) -> CopyId {
   held.fields.sort_by(field => (field.original_name(), field.name[..], field.value[..]))
   if @copies.add(held) {
     essentials = held.fields.filter(field => field.kind == :essential)
+    @covering.push(Comparisons {})
     @essentials.add(essentials)
     @essentials_of.push(place_in(@essentials, essentials))
   }
@@ -104,8 +153,10 @@ fn Flood.shelve(edit self, edit shelf: List<CopyId>, arrived: CopyId) -> Bool {
 fn Flood.covers(edit self, cover: CopyId, other: CopyId) -> Bool {
   // This quickly rules out most pairs.
   if @essentials_of[cover] != @essentials_of[other] { return false }
-  @covering.get_or_insert_by(
-    (cover, other),
-    () => @copies.key_at(cover).covers(@copies.key_at(other)),
-  )
+  edit known = @covering[cover]
+  if known.compared.add(other) and @copies.key_at(cover).covers(@copies.key_at(other)) {
+    known.covered.add(other)
+  }
+
+  known.covered.has(other)
 }

@@ -1,7 +1,7 @@
 import random
 import ./network { run }
-import ./notices { HopCount, HopLimit, max_hop_limit }
-import ./samples { essential, flood, one_hop }
+import ./notices { HopCount }
+import ./samples { essential, flood, limited, one_hop }
 import ./scenario { parse }
 import ./standard { Version }
 import ./worlds { steady_world }
@@ -31,6 +31,33 @@ test "a flood goes by the versions and the cut links that the run leaves, and re
   expect afresh.copies_of([0]) == [written]
 }
 
+test "a stripped copy goes on where the fuller one has used up its hops" {
+  scenario = parse("""
+    field battery one-hop versions 2+ renewed
+    relay town version 2
+    relay mill version 1
+    relay ridge version 2
+    relay school version 2
+    relay farm version 2
+    relay barn version 2
+    link town mill
+    link mill farm
+    link town ridge
+    link ridge school
+    link school farm
+    link farm barn
+    """)
+  mesh = Mesh(scenario, run(scenario, 1, none, (_, _) => {}), 2)
+  (battery, limit) = (one_hop("battery", "80"), each(2, 3, 4))
+  var afresh = Flood(mesh, 0, limited([battery], 0, HopLimit(limit)))
+  at_barn = afresh.spread(mesh.versions)[mesh.id_of("barn")]
+  expect afresh.copies_of(at_barn) == match limit {
+    2 => []
+    3 => [flood([])]
+    else => [flood([battery])]
+  }
+}
+
 // The copies of each list are as full as those of the other.
 fn are_as_full(some_copies: [NoticeCopy], others: [NoticeCopy]) -> Bool {
   some_copies.all(held => others.any(other => other.covers(held)))
@@ -40,8 +67,8 @@ fn are_as_full(some_copies: [NoticeCopy], others: [NoticeCopy]) -> Bool {
 test "a flood ends as a real run does, whatever is lost and whatever it spread before" (seed: Int) {
   set_time_limit(120s)
   var rng = random.new(seed)
-  for _ in 0..10 {
-    world = steady_world(edit rng)
+  for round in 0..20 {
+    world = steady_world(edit rng, if round < 10 { :jumbled } else { :detours })
     scenario = parse(world.text)
     outcome = run(scenario, seed, none, (_, _) => {})
     mesh = Mesh(scenario, outcome, Version(rng.between(1, 4)))
@@ -49,7 +76,8 @@ test "a flood ends as a real run does, whatever is lost and whatever it spread b
       var afresh = Flood(mesh, notice.author, notice.first_copy())
       _ = afresh.spread(mesh.versions_with(mesh.candidates))
       for relay, shelf in afresh.spread(mesh.versions) {
-        got = outcome.delivered("r{relay}", notice.name).map(delivery => delivery.contents)
+        got = outcome.delivered("r{relay}", notice.name)
+          .map(delivery => NoticeCopy { ..delivery.contents, hops: none })
         expect are_as_full(afresh.copies_of(shelf), got)
       }
     }
