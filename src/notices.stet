@@ -92,7 +92,34 @@ pub fn Shelf.covers(self, wanted: NoticeCopy) -> Bool {
     }
   }
 
-  @copies(wanted.notice).any(held => held.covers(wanted))
+  is_covered(wanted, @copies(wanted.notice))
+}
+
+// Under a hop limit, a shelf keeps many stripped copies beside the fuller ones that came a longer
+// way. Their size rules them out, which is much quicker than comparing their fields.
+fn is_covered(wanted: NoticeCopy, copies: [NoticeCopy]) -> Bool {
+  claim result == any held in copies { held.covers(wanted) }
+
+  // For a single copy, looking for repeats would cost as much as it saves.
+  fields = wanted.fields
+  min_size = if copies.size > 1 and has_no_repeats(fields) { fields.size } else { 0 }
+  prove every held in copies {
+    if held.covers(wanted) { held.fields.size >= min_size }
+  } by {
+    if min_size > 0 and held.covers(wanted) { pigeonhole(fields, field => field, held.fields) }
+  }
+
+  copies.any(held => held.fields.size >= min_size and held.covers(wanted))
+}
+
+fn has_no_repeats(fields: [Field]) -> Bool {
+  claim if result { fields.all_distinct(field => field) }
+
+  for at, field in fields {
+    if fields[..at].has(field) { return false }
+  }
+
+  true
 }
 
 pub spec fn Shelf.has(self, wanted: NoticeCopy) -> Bool { @copies(wanted.notice).has(wanted) }
