@@ -1,5 +1,6 @@
 // Which relays to put on a version, so that those already on it get the most, and nobody is harmed.
 import ./coverage { Coverage }
+import ./flood { Flood }
 import ./mesh { Mesh, RelayId }
 import ./network { Outcome }
 import ./scenario { Scenario }
@@ -32,7 +33,12 @@ pub fn make_plan(scenario: Scenario, outcome: Outcome, target: Version) -> Plan 
     }
   }
 
-  chosen = choose(mesh.candidates, upgrades => wants_met(mesh, edit trials, upgrades))
+  var floods = trials.map(trial => trial.flood)
+  chosen = choose(
+    mesh.candidates,
+    upgrades => wants_met(mesh, edit trials, upgrades),
+    (before, after) => near_change(mesh, edit floods, before, after),
+  )
   harmful = mesh.candidates.filter(relay => {
     not chosen.upgrades.has(relay)
       and wants_met(mesh, edit trials, copy chosen.upgrades + [relay]) is none
@@ -62,4 +68,23 @@ fn wants_met(mesh: Mesh, edit trials: List<Trial>, upgrades: [RelayId]) -> Size?
   var met: Size = 0
   for edit trial in trials { met += try trial.wants_met(versions) }
   met
+}
+
+// The relays whose version or copies differ between two plans, and their neighbors.
+fn near_change(
+  mesh: Mesh,
+  edit floods: List<Flood>,
+  before: [RelayId],
+  after: [RelayId],
+) -> Set<RelayId> {
+  (old_versions, new_versions) = (mesh.versions_with(before), mesh.versions_with(after))
+  var changed = Set.of(mesh.candidates.filter(relay => old_versions[relay] != new_versions[relay]))
+  for edit flood in floods {
+    had = flood.spread(old_versions)
+    for relay, shelf in flood.spread(new_versions) {
+      if shelf.sorted() != had[relay].sorted() { changed.add(relay) }
+    }
+  }
+
+  Set.of(changed.keys().flat_map(relay => mesh.neighbors[relay] + [relay]))
 }

@@ -9,15 +9,20 @@ pub const max_candidates_for_best = 12
 pub data Choice { upgrades: List<RelayId>, met: Size }
 
 // The candidates are in order. `judge` returns how many wants some upgrades meet, or none if they
-// do harm, which it never says of no upgrades.
-pub fn choose(candidates: [RelayId], judge: fn([RelayId]) -> Size?) -> Choice {
+// do harm, which it never says of no upgrades. `near_change` returns the relays that are worth
+// another try after going from some upgrades to others, and only decides the order of the tries.
+pub fn choose(
+  candidates: [RelayId],
+  judge: fn([RelayId]) -> Size?,
+  near_change: fn([RelayId], [RelayId]) -> Set<RelayId>,
+) -> Choice {
   claim judge(result.upgrades) == result.met
 
   chosen = if candidates.size <= max_candidates_for_best {
     best_of(subsets(candidates)
       .filter_map(upgrades => Choice { upgrades, met: try judge(upgrades) }))
   } else {
-    improve(candidates, judge)
+    improve(candidates, judge, near_change)
   }
 
   chosen else panic("it's harmless to upgrade nobody")
@@ -54,7 +59,11 @@ fn best_of(choices: [Choice]) -> Choice? {
 // Starts with all the candidates, or with none if that's harmful, and adds or drops one at a time
 // until no such change is better. Each meets more wants, or as many with fewer upgrades, so it
 // ends.
-fn improve(candidates: [RelayId], judge: fn([RelayId]) -> Size?) -> Choice? {
+fn improve(
+  candidates: [RelayId],
+  judge: fn([RelayId]) -> Size?,
+  near_change: fn([RelayId], [RelayId]) -> Set<RelayId>,
+) -> Choice? {
   claim if result is some(chosen) { judge(chosen.upgrades) == chosen.met }
   claim if result is some(chosen) and judge(candidates) is some(met) { chosen.met >= met }
   claim if result is some(chosen) {
@@ -69,23 +78,35 @@ fn improve(candidates: [RelayId], judge: fn([RelayId]) -> Size?) -> Choice? {
     Choice { upgrades: [], met: try judge([]) }
   }
 
-  loop {
-    var is_changed = false
-    for at, relay in candidates {
-      invariant is_changed or every done in candidates[..at] {
-        gains_nothing(best, toggled(best.upgrades, done), judge)
-      }
+  // An upgrade often only helps after its neighbor's, so those near a change are tried next. Going
+  // over them all again would take a pass for each step against the order of the lines.
+  var to_try = copy candidates, no_better = Set<RelayId>()
+  while not to_try.is_empty() {
+    invariant every done in no_better { gains_nothing(best, toggled(best.upgrades, done), judge) }
+    invariant if to_try.is_empty() {
+      every relay in candidates { no_better.has(relay) }
+    }
+
+    before = copy best.upgrades
+    for relay in to_try {
+      invariant every done in no_better { gains_nothing(best, toggled(best.upgrades, done), judge) }
 
       upgrades = toggled(best.upgrades, relay)
-      met = judge(upgrades) else continue
-      if (-met, upgrades.size) < (-best.met, best.upgrades.size) {
+      if judge(upgrades) is some(met) and (-met, upgrades.size) < (-best.met, best.upgrades.size) {
         best = Choice { upgrades, met }
-        is_changed = true
+        no_better.clear()
+      } else {
+        no_better.add(relay)
       }
     }
 
-    if not is_changed { return best }
+    near = near_change(before, best.upgrades)
+    untried = candidates.filter(relay => not no_better.has(relay))
+    to_try = untried.filter(relay => near.has(relay))
+    if to_try.is_empty() { to_try = untried }
   }
+
+  best
 }
 
 // Whether these upgrades would do harm, or meet fewer wants, or meet as many without being fewer.

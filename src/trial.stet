@@ -23,7 +23,7 @@ pub type Trial {
   mesh: read Mesh,
   author: RelayId,
   pub readonly written: read NoticeCopy,
-  flood: Flood,
+  pub readonly flood: Flood,
   recipients: List<Recipient>,
 }
 
