@@ -11,12 +11,7 @@ pub type CopyId = Size
 // All that decides what a relay sends, apart from the neighbor's version.
 data Sending { held: CopyId, sender: VersionId, is_author: Bool }
 
-data Unsent { from: RelayId, held: CopyId, crossed: Size, field_count: Size }
-
-// Fuller copies go first, so that those they cover don't have to go at all.
-fn goes_first(a: Unsent, b: Unsent) -> Bool {
-  if a.field_count == b.field_count { a.crossed < b.crossed } else { a.field_count > b.field_count }
-}
+data Unsent { from: RelayId, held: CopyId, crossed: Size }
 
 // How far one spread has come.
 data Progress {
@@ -63,19 +58,29 @@ pub fn Flood.spread(edit self, versions: [VersionId]) -> List<List<CopyId>> {
   @spread_fullest_first(versions) else @spread_hop_by_hop(versions)
 }
 
-// This sends far fewer copies, but it lets one that came the long way shut out one with more hops
-// left. That only matters if the limit then stops something, and in that case it returns none.
+// Fuller copies go first, so that those they cover don't have to go at all. That lets one that came
+// the long way shut out one with more hops left, which only matters if the limit then stops a copy.
+// In that case it returns none.
 fn Flood.spread_fullest_first(edit self, versions: [VersionId]) -> List<List<CopyId>>? {
-  var progress = Progress(versions, @author)
-  var unsent = Heap<Unsent>()
-  var news = List<(RelayId, CopyId)>()
-  unsent.push(@unsent(@author, 0, crossed: 0), goes_first)
-  while unsent.pop(goes_first) is some(Unsent { from, held, crossed, .. }) {
+  var progress = Progress(versions, @author), news = List<(RelayId, CopyId)>()
+  var by_field_count: List<Deque<Unsent>> = [Deque()]
+  by_field_count[0].push_back(Unsent { from: @author, held: 0, crossed: 0 })
+  while edit by_field_count.last() is some(fullest) {
+    some(Unsent { from, held, crossed }) = fullest.pop_front() else {
+      by_field_count.pop()
+      continue
+    }
+
     // A fuller copy has taken its place, and goes at least as far.
     if not progress.shelves[from].has(held) { continue }
     @send(edit progress, from, held, edit news)
     if crossed == @limit and not news.is_empty() { return none }
-    for (to, sent) in news { unsent.push(@unsent(to, sent, crossed + 1), goes_first) }
+    for (to, sent) in news {
+      field_count = @copies.key_at(sent).fields.size
+      while by_field_count.size <= field_count { by_field_count.push(Deque()) }
+      by_field_count[field_count].push_back(Unsent { from: to, held: sent, crossed: crossed + 1 })
+    }
+
     news.clear()
   }
 
@@ -92,10 +97,6 @@ fn Flood.spread_hop_by_hop(edit self, versions: [VersionId]) -> List<List<CopyId
   }
 
   progress.shelves
-}
-
-fn Flood.unsent(self, from: RelayId, held: CopyId, crossed: Size) -> Unsent {
-  Unsent { from, held, crossed, field_count: @copies.key_at(held).fields.size }
 }
 
 // Offers a copy to each of a relay's neighbors, and adds what they shelve to `news`.
