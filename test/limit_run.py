@@ -2,6 +2,7 @@
 # A hop limit that changes no packet may only make a run three times as slow.
 import random
 
+from networks import hub
 from timing import timed
 
 
@@ -13,12 +14,7 @@ def check(lines, author, fields):
     assert limited < 3 * free, (free, limited, lines)
 
 
-# A hub with one neighbor of each earlier generation.
-lines = [f"field f{v} pass-along versions {v}+" for v in range(1, 13)]
-lines += [f"translate f{v} to f{v - 1} versions {v}+" for v in range(2, 13)]
-lines += [f"relay r{v} version {v}" for v in range(1, 13)]
-lines += [f"link r12 r{v}" for v in range(1, 12)]
-check(lines, "r12", 'f12="x"')
+check(hub(12), "r12", 'f12="x"')
 
 # Other hubs whose copies pile up, with any chain of rules, other fields, and an author further off.
 rng = random.Random(1)
