@@ -90,10 +90,29 @@ A value is `"text"`, with no escapes, or hex such as `0x00ff`. A name has ASCII 
 | `pass-along` | It preserves the field. It's also sent a translation, if there is one |
 | `one-hop` | It drops the field. So does a relay that understands it, unless the field is `renewed` |
 
-A run gets slow when many versions each lack a different field. Copies aren't merged, so each such
-version can double them. A hub with 10 such neighbors, each needing its own translation, sends 42,000
-packets for one notice, and each one more makes the run about 5 times as slow. Generations that only
-add fields don't do this.
+**Copies aren't merged, so each version that needs a translation of its own can double them.** That
+happens in two kinds of scenario.
+- Each generation adds a pass-along field, with a translation to the one before. No field has to be
+  retired. A translation goes beside the original and is passed along too, so the copies come to have
+  every mix of them. It's worst where many generations meet, as at a hub, and a plain chain is spared.
+- Many versions each lack a different field. A hub with 10 such neighbors, each needing its own
+  translation, sends 42,000 packets for one notice.
+
+The first kind starts to hurt at about 11 generations for one notice at a hub, which has one neighbor
+of each earlier generation. Each one more makes the run 4 to 6 times as slow.
+
+| Generations | 6 | 8 | 10 | 11 | 12 | 13 | 14 |
+|-|-|-|-|-|-|-|-|
+| Packets | 658 | 3,638 | 18,994 | 42,394 | 93,586 | 204,834 | 445,118 |
+| Seconds | under 0.1 | under 0.1 | 0.2 | 0.6 | 3 | 11 | 70 |
+
+On a larger network it hurts sooner, at about 7. A grid of 200 relays, 12 of them old, with 5 notices,
+takes 1 s with 6 generations, 5 s with 8 and 30 s with 10. Generations that only add fields are quick
+if those are essential or one-hop, or have no translations: the hub of 13 then takes under 700 packets.
+
+To look past an obstacle, the report follows the copies that would have been sent. So `--until` doesn't
+always make a slow scenario quick: with 12 versions that each lack a different essential field, and
+every pair linked, the report takes about 7 s.
 
 The rules that a relay follows are in src/relay.stet and src/forwarding.stet. NOTES.md has the
 choices that the spec left open.
@@ -122,12 +141,23 @@ and farm to barn, that gives
 
 The reason names the relay where a copy stopped. It's the only one given for that copy, even if the
 next link is cut or an old relay would have hindered it, and it puts nobody in `Relays in the way`.
-Whatever alone blocks a route that's short enough is named after it. In `--trace`, each offer of the notice ends like `(hop 1 of 2)`, which counts the link being crossed.
+Whatever alone blocks a route that's short enough is named after it. In `--trace`, each offer of the
+notice ends like `(hop 1 of 2)`, which counts the link being crossed.
 
 The first copy to come may have taken a long route. If one with more hops left follows, the relay acts
 on that too and forwards it, and `got it at` has both ticks. So losses and delays don't decide who's
-left out, but they cost more packets: up to 2.5 times as many as with no limit, on the large lossy
-networks that were tried.
+left out, but under a limit they cost more packets and much more time, even if it's never reached. This
+is the grid of 200 relays with 6 generations, from above.
+
+| Links | No limit | `hops 255` |
+|-|-|-|
+| No losses, and equal delays | 171,108 packets, 0.9 s | 171,108 packets, 1.3 s |
+| `loss 30% delay 1-5` | 63,730 packets, 0.3 s | 302,116 packets, 3 s |
+
+So on lossy links the limit costs 4.7 times the packets, and about 9 times the run. That isn't a
+ceiling, since it grows with the generations: with 2 it's twice the packets and the time, and with 7
+it's 4.8 times the packets and 10 times the run. The hub of 12 sends no more packets under a limit, and
+takes under twice as long.
 
 ## Which relays to upgrade
 The report blames every relay in the way, even one that only hinders itself. `--plan V` says which
@@ -169,8 +199,11 @@ upgrades that only help together.
 A plan for 200 relays with 5 notices takes a second or two, with up to 10 links for each relay. It
 takes longest with just 12 candidates, and is slower where the run itself is. With six generations and
 three chains of translations, a run of 4 s took 6 s more to plan. With every pair of relays linked, a
-run of 6 s did too. For 2,500 relays, a plan takes 15 to 20 s. Under a hop limit that's seldom
-reached, a run takes two or three times as long, and a plan up to twice.
+run of 6 s did too. For a grid of 2,500 relays with 5 notices, a plan takes 7 to 14 s, depending on
+the order of the `relay` lines. On the grid of 200 with 6 generations, planning adds about 1 s to the
+run, with or without losses, and as much with `hops 255`. A tighter limit costs more, even if the run
+never reaches it: 2 s with `hops 60`, and 6 s with `hops 45`. With every pair of 200 relays linked under
+a limit, a plan can take 15 to 18 s.
 
 ## What's proved
 These hold for one relay, whatever events reach it and in whatever order. One copy is *as good* as
@@ -253,4 +286,6 @@ abilities.
   compared with real, lossy runs with and without its upgrades, and with a plain model that tries
   every plan. That covers where a notice would go afresh, who wants what, and the printed lines. More
   than 12 candidates are tried with a made-up judge, and on two networks, one of 200 relays.
+- The counts of packets in the two tables above, for up to 12 generations, and that a limit, the order
+  of the `relay` lines or a search for obstacles doesn't make the large examples slow.
 - Reading scenarios, the links' losses and delays, `--until`, `--trace` and the exit codes.

@@ -14,7 +14,7 @@ def packets(lines):
     return int(re.search(r"Packets: (\d+) sent", report)[1])
 
 
-counts = [packets(hub(n) + [f'at 10 send n from r{n} f{n}="x"']) for n in [6, 8, 10, 12]]
+counts = [packets(hub(n) + [f'at 10 send n from r{n} f{n}="x"']) for n in [6, 8, 10, 11, 12]]
 counts += [packets(grid(hops, link)) for hops in ["", "hops 255"] for link in ["", "loss 30% delay 1-5"]]
 missing = [count for count in counts if f" {count:,} " not in readme]
 assert not missing, missing
