@@ -1,9 +1,7 @@
 # Notes
 
 ## Open questions about the spec
-- Should `got it at` have a tick for a copy whose only news is that it has more hops left? For now it
-  does, and `--trace` says that the relay acts on it. Such a copy can go further, like a translation
-  that comes after the original, which has a tick too.
+None.
 
 ## Rules that must always hold
 1. A field marked for passing along survives byte for byte, whether or not the relays understand it.
@@ -49,6 +47,8 @@
   all of a relay's copies. A copy that it refused doesn't count as one that it got.
 - Under a hop limit, a copy is only redundant beside one that has as many hops left. So a relay may
   forward both a fuller copy and a stripped one that came a shorter way.
+- `got it at` has a tick for a copy whose only news is more hops left, and `--trace` says that the relay
+  acts on it.
 - A contradiction is listed under the field that it was translated from, and not the one it contradicts.
 - A translated copy floods too, even to relays that have the original, since it can go further.
 - A relay keeps its notices for the whole run, so a neighbor that's upgraded later still gets them. It

@@ -65,6 +65,15 @@ other bytes. It may be the same field, after a round trip, or another one. They'
 the order that they came, whether before or after the original. Other translations stay unlisted
 beside `intact`, and `--trace` shows them.
 
+The report can mislead in four ways.
+- A row can say `intact` throughout though no one copy had all the fields, which only `--trace` shows.
+- The author has no row, so it can act on a value that contradicts its own notice with no sign outside
+  `--trace`.
+- A contradiction can look just like the author's value, since text with an invisible character, such
+  as a zero-width space, is printed as text.
+- Blame is as of the end of the run, so after a rollback a relay may be said to hold back a notice that
+  it passed on long before, in place of the relay that was in the way then.
+
 Under each `Without`, the first reasons say why the nearest relays that have the thing didn't pass it
 on. Their copies may be of no use, so the report also looks further back. **If a route within the hop
 limit has just one obstacle, that's among the reasons too,** unless a copy that would do is already
@@ -194,7 +203,14 @@ want.
 the fewest upgrades, and a tie goes to the earliest `relay` lines. With more, it says `(may not be the
 best)`. Adding any one upgrade would then do harm or meet no more wants, dropping one would do harm or
 meet fewer, and it meets as many as upgrading all, if that's harmless. If it isn't, the plan may miss
-upgrades that only help together.
+upgrades that only help together. So one more old relay, however unrelated, can turn a useful plan into
+`no upgrades` by being the 13th candidate.
+
+A harmless plan can still surprise in two ways, and its lines warn of neither.
+- Carrying it out with `upgrade` steps can have a relay act on a wrong value, since a translation that
+  was made for a relay's old version may then be translated back.
+- It can change the translated value that an old relay acts on, since that's only harm if it
+  contradicts a field that the author wrote.
 
 A plan for 200 relays with 5 notices takes a second or two, with up to 10 links for each relay. It
 takes longest with just 12 candidates, and is slower where the run itself is. With six generations and

@@ -1,4 +1,6 @@
 # Reviews
+Bugs 1 to 5 are closed, though bug 3's hub sends as many packets as before. The owner has kept all
+seven points under "For the owner to decide" as built, and README.md warns of each.
 
 ## 2027-01-07, at f07e36c
 I compared the built program with a separate model on 6,000 random scenarios of up to 9 relays, with
