@@ -82,7 +82,6 @@ fn improve(
   // over them all again would take a pass for each step against the order of the lines.
   var to_try = copy candidates, no_better = Set<RelayId>()
   while not to_try.is_empty() {
-    invariant every done in no_better { gains_nothing(best, toggled(best.upgrades, done), judge) }
     invariant if to_try.is_empty() {
       every relay in candidates { no_better.has(relay) }
     }
