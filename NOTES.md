@@ -72,7 +72,7 @@ None.
 - The hop limit isn't given as a reason for a redundant copy, or where another of that relay's copies
   would bring what's lacking, but for a cut or a lack of time. If one copy has reached its limit and
   another is hindered, the old relays come first, then the limit, and then a cut link. The obstacles
-  from further back follow, nearest first.
+  from further back follow.
 - The author has no row, since it knows what it wrote. If only the author gets a contradiction, only
   `--trace` shows it, and a plan that causes it does no harm.
 - A plan's relays are upgraded first if their neighbors have heard of it before a notice is sent. A
