@@ -91,7 +91,8 @@ first link that's yet to be crossed. Routes that visit a relay twice may not cou
 | `at TICK cut RELAY RELAY`, `at TICK mend RELAY RELAY` | The link goes down, or comes back |
 
 A value is `"text"`, with no escapes, or hex such as `0x00ff`. A name has ASCII letters, digits, `_`,
-`-` and `.`, and is defined above its uses. `#` begins a comment.
+`-` and `.`, and is defined above its uses. `#` begins a comment. A `translate` line is refused if its
+two fields are of different kinds, or if it leads from a field that isn't `renewed` to one that is.
 
 | KIND | If a relay doesn't understand the field |
 |-|-|
