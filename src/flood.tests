@@ -1,6 +1,6 @@
 import random
-import ./network { run }
 import ./notices { HopCount }
+import ./runner { run_quietly }
 import ./samples { essential, flood, limited, one_hop }
 import ./scenario { parse }
 import ./standard { Version }
@@ -21,7 +21,7 @@ test "a flood goes by the versions and the cut links that the run leaves, and re
     at 50 upgrade mill to 1
     at 50 cut town isle
     """)
-  mesh = Mesh(scenario, run(scenario, 1, none, (_, _) => {}), 3)
+  mesh = Mesh(scenario, run_quietly(scenario), 3)
   expect mesh.candidates == [1]
 
   written = flood([essential("area", "marsh"), one_hop("battery", "80")])
@@ -47,7 +47,7 @@ test "a stripped copy goes on where the fuller one has used up its hops" {
     link school farm
     link farm barn
     """)
-  mesh = Mesh(scenario, run(scenario, 1, none, (_, _) => {}), 2)
+  mesh = Mesh(scenario, run_quietly(scenario), 2)
   (battery, limit) = (one_hop("battery", "80"), each(2, 3, 4))
   var afresh = Flood(mesh, 0, limited([battery], 0, HopLimit(limit)))
   at_barn = afresh.spread(mesh.versions)[mesh.id_of("barn")]
@@ -70,7 +70,7 @@ test "a flood ends as a real run does, whatever is lost and whatever it spread b
   for round in 0..20 {
     world = steady_world(edit rng, if round < 10 { :jumbled } else { :detours })
     scenario = parse(world.text)
-    outcome = run(scenario, seed, none, (_, _) => {})
+    outcome = run_quietly(scenario, seed)
     mesh = Mesh(scenario, outcome, Version(rng.between(1, 4)))
     for notice in world.notices {
       var afresh = Flood(mesh, notice.author, notice.first_copy())
@@ -91,7 +91,7 @@ test "a limit that stops nothing gives a flood no more to work out" (seed: Int) 
   for _ in 0..10 {
     world = steady_world(edit rng)
     scenario = parse(world.text)
-    mesh = Mesh(scenario, run(scenario, seed, none, (_, _) => {}), Version(rng.between(1, 4)))
+    mesh = Mesh(scenario, run_quietly(scenario, seed), Version(rng.between(1, 4)))
     for notice in world.notices {
       counts: [HopCount?; 2] = [
         none,

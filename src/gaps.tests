@@ -1,7 +1,7 @@
 import random
 import ./model { can_act, delivered, is_within, links_crossed, model_hop }
-import ./network { run }
 import ./route_model { Search }
+import ./runner { run_quietly }
 import ./scenario { Tick, parse }
 import ./worlds { World, WorldNotice, changing_world, number_of, steady_world }
 
@@ -30,7 +30,7 @@ const chain = """
 
 fn chain_gaps(lines: Str, until: Tick? = none) -> List<Gap> {
   scenario = parse("{chain}\n{lines}")
-  gaps_of(scenario, run(scenario, 1, until, (_, _) => {}), "flood")
+  gaps_of(scenario, run_quietly(scenario, until: until), "flood")
 }
 
 fn mill(field: Str, effect: Effect) -> Obstacle {
@@ -313,8 +313,7 @@ test "all that's missed is accounted for once, and nobody is blamed for what it 
   for round in 0..20 {
     world = changing_world(edit rng, if round < 10 { :jumbled } else { :detours })
     scenario = parse(world.text)
-    outcome =
-      run(scenario, seed, if rng.chance(0.3) { rng.between(10, 40) } else { none }, (_, _) => {})
+    outcome = run_quietly(scenario, seed, if rng.chance(0.3) { rng.between(10, 40) } else { none })
     for notice in world.notices {
       // A run that's stopped early may not have come to this notice.
       if outcome.delivered("r{notice.author}", notice.name).is_empty() {
@@ -333,7 +332,7 @@ test "if nothing changes, losses and delays don't change the reasons" (seed: Int
   for round in 0..20 {
     world = steady_world(edit rng, if round < 10 { :jumbled } else { :detours })
     scenario = parse(world.text)
-    outcomes = [seed, rng.below(1000)].map(each => run(scenario, each, none, (_, _) => {}))
+    outcomes = [seed, rng.below(1000)].map(each => run_quietly(scenario, each))
     for notice in world.notices {
       reasons = outcomes.map(outcome => {
         gaps_of(scenario, outcome, notice.name)

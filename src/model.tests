@@ -2,6 +2,7 @@
 import random
 import ./network { Happening, Outcome, run }
 import ./notices { Field, NoticeCopy }
+import ./runner { run_quietly }
 import ./scenario { Ends, ends, parse }
 import ./worlds { World, WorldNotice, changing_world, number_of, steady_world }
 
@@ -100,7 +101,7 @@ test "losses and delays never change what each relay gets in the end" (seed: Int
   var rng = random.new(seed)
   for _ in 0..worlds_per_seed {
     world = steady_world(edit rng)
-    outcome = run(parse(world.text), seed, none, (_, _) => {})
+    outcome = run_quietly(parse(world.text), seed)
     for notice in world.notices {
       for relay, possible in model_copies(world, notice) {
         got = delivered(outcome, relay, notice)
@@ -298,7 +299,7 @@ test "a run that's stopped has settled just if going on would change nothing" (s
   set_time_limit(120s)
   var rng = random.new(seed)
   scenario = parse(changing_world(edit rng).text)
-  whole = run(scenario, seed, none, (_, _) => {})
+  whole = run_quietly(scenario, seed)
   for until in [rng.between(0, whole.last_tick), max(whole.last_tick - 1, 0), whole.last_tick] {
     var seen_at = 0
     stopped = run(scenario, seed, until, (at, _) => { seen_at = at })

@@ -1,4 +1,5 @@
 import sim
+import ./runner { run_quietly }
 import ./samples { essential, flood, limited, one_hop, pass_along, translated }
 import ./scenario { parse }
 
@@ -11,7 +12,7 @@ const committee = """
   """
 
 fn outcome_of(lines: Str, seed: Int = 1, until: Tick? = none) -> Outcome {
-  run(parse("{committee}\n{lines}"), seed, until, (_, _) => {})
+  run_quietly(parse("{committee}\n{lines}"), seed, until)
 }
 
 fn Outcome.copies(self, relay: Str) -> List<NoticeCopy> {
@@ -174,9 +175,7 @@ test "a run that's stopped after its last receipt has settled" {
 // The bytes that a run asks for, with these lines after the committee's.
 fn bytes_to_run(lines: Str) -> Int {
   scenario = parse("{committee}\n{lines}")
-  sim.bytes_allocated(() => {
-    _ = run(scenario, 1, none, (_, _) => {})
-  })
+  sim.bytes_allocated(() => { _ = run_quietly(scenario) })
 }
 
 fn numbered(count: Size, pattern: Str) -> Text {

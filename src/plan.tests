@@ -1,11 +1,11 @@
 // Whole plans, as they're printed.
-import ./network { run }
 import ./report { plan_text }
+import ./runner { run_quietly }
 import ./scenario { Tick, parse }
 
 fn plan_for(target: Version, text: Str, seed: Int = 1, until: Tick? = none) -> Text {
   scenario = parse(text)
-  plan_text(make_plan(scenario, run(scenario, seed, until, (_, _) => {}), target))
+  plan_text(make_plan(scenario, run_quietly(scenario, seed, until), target))
 }
 
 test "the fewest upgrades win, and a tie goes to the earliest relay" {

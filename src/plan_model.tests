@@ -2,10 +2,11 @@
 // the plain model, or from a real run with losses, and never from the planner's own floods.
 import random { Rng }
 import ./model { delivered, model_copies }
-import ./network { Outcome, run }
+import ./network { Outcome }
 import ./notices { Field }
 import ./plan { make_plan }
 import ./report { plan_text }
+import ./runner { run_quietly }
 import ./scenario { Scenario, Step, Tick, ends, parse }
 import ./standard { Version }
 import ./worlds { World, WorldNotice, changing_world, number_of }
@@ -20,7 +21,7 @@ fn some_case(edit rng: Rng) -> Case {
   world = changing_world(edit rng, if rng.chance(0.8) { :generations } else { :jumbled })
   scenario = parse(world.text)
   until: Tick? = if rng.chance(0.3) { rng.below(60) } else { none }
-  outcome = run(scenario, rng.below(1000), until, (_, _) => {})
+  outcome = run_quietly(scenario, rng.below(1000), until)
   Case {
     world,
     scenario,
@@ -70,7 +71,7 @@ fn Case.real_run(self, upgrades: [Int], seed: Int) -> Outcome {
     afresh.steps.push(Step { at: 0, change: :send("r{notice.author}", written), line: 0 })
   }
 
-  run(afresh, seed, none, (_, _) => {})
+  run_quietly(afresh, seed)
 }
 
 fn Case.spread_in(self, outcome: Outcome, notice: WorldNotice) -> Spread {

@@ -3,12 +3,13 @@ import random
 import ./lines { Line }
 import ./model { delivered }
 import ./network { run }
+import ./runner { run_quietly }
 import ./scenario { Tick, parse }
 import ./worlds { World, WorldNotice, changing_world, number_of }
 
 fn report_on(text: Str, until: Tick? = none) -> Text {
   scenario = parse(text)
-  report(scenario, run(scenario, 1, until, (_, _) => {}))
+  report(scenario, run_quietly(scenario, until: until))
 }
 
 test "a pass-along field is shown unread, beside its translation" {
@@ -525,7 +526,7 @@ test "the report says what each relay got, and prints every gap and blame" (seed
     world = changing_world(edit rng)
     scenario = parse(world.text)
     until: Tick? = if rng.chance(0.3) { rng.below(60) } else { none }
-    outcome = run(scenario, seed, until, (_, _) => {})
+    outcome = run_quietly(scenario, seed, until)
     lines = without_layout(report(scenario, outcome))
     expect lines[..lines.size - 1] == without_layout(model_report(world, scenario, outcome))
   }

@@ -3,8 +3,9 @@ import random { Rng }
 import ./coverage { Coverage }
 import ./gaps { Gap, Obstacle, Survey }
 import ./model { is_within, links_crossed, model_hop }
-import ./network { Outcome, run }
+import ./network { Outcome }
 import ./notices { Field }
+import ./runner { run_quietly }
 import ./scenario { Tick, ends, parse }
 import ./worlds { World, WorldNotice, changing_world, number_of }
 
@@ -228,7 +229,7 @@ fn check_some_world(edit rng: Rng) -> Set<Text> {
   world = changing_world(edit rng, if rng.chance(0.8) { :detours } else { :jumbled })
   scenario = parse(world.text)
   until: Tick? = if rng.chance(0.5) { rng.between(10, 60) } else { none }
-  outcome = run(scenario, rng.below(1000), until, (_, _) => {})
+  outcome = run_quietly(scenario, rng.below(1000), until)
   var hidden = Set<Text>()
   for step in outcome.steps_taken(scenario) {
     :send(author, written) = step.change else continue

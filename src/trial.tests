@@ -1,4 +1,4 @@
-import ./network { run }
+import ./runner { run_quietly }
 import ./samples { one_hop }
 import ./scenario { parse }
 
@@ -16,7 +16,7 @@ data Findings { wants: Size, met: Size?, shortfalls: List<Shortfall> = [] }
 // Judges the first step's notice, with these relays on version 3.
 fn findings(lines: Str, upgrades: Str) -> Findings? {
   scenario = parse("{committee}\n{lines}")
-  outcome = run(scenario, 1, none, (_, _) => {})
+  outcome = run_quietly(scenario)
   mesh = Mesh(scenario, outcome, 3)
   :send(author, written) = scenario.steps[0].change else panic("the first step is a notice")
   var trial = try trial_of(mesh, Coverage { scenario, outcome, author, written })
