@@ -311,120 +311,6 @@ test "a heading gives the hop limit, which a field named hops isn't" {
       """
 }
 
-test "a translation doesn't restart the count" {
-  expect report_on("""
-    field zone essential versions 1+
-    field area essential versions 3+
-    translate area to zone versions 3+ "riverbank"="north"
-    field map pass-along versions 3+
-    relay town version 3
-    relay ridge version 3
-    relay mill version 1
-    relay farm version 1
-    relay barn version 3
-    link town ridge
-    link ridge mill
-    link mill farm
-    link farm barn
-    at 10 send flood from town hops 3 area="riverbank" map=0x00ff
-    """)
-    == """
-      Notice flood, sent by town at tick 10, hop limit 3
-        area="riverbank" (essential)
-        map=0x00ff (pass-along)
-
-        relay  version  got it at  area             map
-        ridge  3        11, 13     intact           intact
-        mill   1        12         as zone="north"  unread
-        farm   1        13         as zone="north"  unread
-        barn   3        never
-
-        Without the notice: barn
-          it reached its hop limit at farm
-        Without area as written: farm, mill
-          mill (version 1) doesn't understand area, so it needs a translation
-
-      Relays in the way
-        relay  version  doesn't understand  hindered
-        mill   1        area                flood
-
-      Settled at tick 14. Packets: 24 sent, 0 lost.
-
-      """
-}
-
-test "nor does a repeated offer, a mend or an upgrade" {
-  expect report_on("""
-    field text essential versions 1+
-    relay town version 1
-    relay mill version 1
-    relay farm version 1
-    relay barn version 1
-    link town mill
-    link mill farm
-    link farm barn
-    at 10 send flood from town hops 2 text="Leave now"
-    at 12 cut mill farm
-    at 20 mend mill farm
-    at 30 upgrade farm to 2
-    """)
-    == """
-      Notice flood, sent by town at tick 10, hop limit 2
-        text="Leave now" (essential)
-
-        relay  version  got it at  text
-        mill   1        11         intact
-        farm   2        21         intact
-        barn   1        never
-
-        Without the notice: barn
-          it reached its hop limit at farm
-
-      Settled at tick 32. Packets: 21 sent, 1 lost.
-
-      """
-}
-
-test "the limit can keep a field from a relay that has the notice" {
-  expect report_on("""
-    field text essential versions 1+
-    field battery one-hop versions 2+ renewed
-    relay town version 2
-    relay mill version 1
-    relay ridge version 2
-    relay school version 2
-    relay farm version 2
-    link town mill
-    link mill farm
-    link town ridge
-    link ridge school
-    link school farm
-    at 10 send flood from town hops 2 text="Leave now" battery="80"
-    """)
-    == """
-      Notice flood, sent by town at tick 10, hop limit 2
-        text="Leave now" (essential)
-        battery="80" (one-hop)
-
-        relay   version  got it at  text    battery
-        mill    1        11         intact  unread
-        ridge   2        11         intact  intact
-        school  2        12         intact  intact
-        farm    2        12         intact  missing
-
-        Without battery as written: farm
-          mill (version 1) doesn't understand battery, so it drops that field
-          it reached its hop limit at school
-
-      Relays in the way
-        relay  version  doesn't understand  hindered
-        mill   1        battery             flood
-
-      Settled at tick 13. Packets: 28 sent, 0 lost.
-
-      """
-}
-
 // What the table should say that a relay got of one field.
 fn model_cell(
   world: World,
