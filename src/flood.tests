@@ -1,7 +1,7 @@
 import random
 import ./notices { HopCount }
 import ./runner { run_quietly }
-import ./samples { essential, flood, limited, one_hop }
+import ./samples { detour, essential, flood, limited, one_hop }
 import ./scenario { parse }
 import ./standard { Version }
 import ./worlds { steady_world }
@@ -34,17 +34,8 @@ test "a flood goes by the versions and the cut links that the run leaves, and re
 test "a stripped copy goes on where the fuller one has used up its hops" {
   scenario = parse("""
     field battery one-hop versions 2+ renewed
-    relay town version 2
-    relay mill version 1
-    relay ridge version 2
-    relay school version 2
-    relay farm version 2
+    {detour(2)}
     relay barn version 2
-    link town mill
-    link mill farm
-    link town ridge
-    link ridge school
-    link school farm
     link farm barn
     """)
   mesh = Mesh(scenario, run_quietly(scenario), 2)

@@ -2,6 +2,7 @@ import random
 import ./model { can_act, delivered, is_within, links_crossed, model_hop }
 import ./route_model { Search }
 import ./runner { run_quietly }
+import ./samples { detour }
 import ./scenario { Tick, parse }
 import ./worlds { World, WorldNotice, changing_world, number_of, steady_world }
 
@@ -15,12 +16,15 @@ fn gaps_of(scenario: Scenario, outcome: Outcome, notice: Str) -> List<Gap> {
   panic("no such notice")
 }
 
-const chain = """
+const committee = """
   field zone essential versions 1+
   field area essential versions 3+
   field battery one-hop versions 2+ renewed
   field signal one-hop versions 3+
   translate area to zone versions 3+ "riverbank"="north"
+  """
+
+const chain = """
   relay town version 3
   relay mill version 1
   relay farm version 3
@@ -28,9 +32,13 @@ const chain = """
   link mill farm
   """
 
-fn chain_gaps(lines: Str, until: Tick? = none) -> List<Gap> {
-  scenario = parse("{chain}\n{lines}")
+fn flood_gaps(lines: Str, until: Tick? = none) -> List<Gap> {
+  scenario = parse("{committee}\n{lines}")
   gaps_of(scenario, run_quietly(scenario, until: until), "flood")
+}
+
+fn chain_gaps(lines: Str, until: Tick? = none) -> List<Gap> {
+  flood_gaps("{chain}\n{lines}", until)
 }
 
 fn mill(field: Str, effect: Effect) -> Obstacle {
@@ -124,18 +132,14 @@ test "the limit is no reason if the same copy came a shorter way, or another cou
 // third hop, and has yet to cross to barn.
 fn beyond_farm(hops: Str) -> List<Obstacle> {
   lines = """
-    relay ridge version 3
-    relay school version 3
+    {detour(3)}
     relay barn version 3
     relay shed version 3
-    link town ridge
-    link ridge school
-    link school farm
     link farm barn delay 9
     link barn shed
     at 20 send flood from town {hops} area="hilltop"
     """
-  chain_gaps(lines, until: 25).first_where(gap => gap.relays == ["barn", "shed"])?.obstacles
+  flood_gaps(lines, until: 25).first_where(gap => gap.relays == ["barn", "shed"])?.obstacles
     else panic("they're in one gap")
 }
 

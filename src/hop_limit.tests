@@ -1,6 +1,7 @@
 // What a hop limit does to a whole report and to a plan.
 import server/scenarios
 import ./runner { output_of }
+import ./samples { detour }
 
 test "a notice stops at its hop limit" with scenarios {
   input = """
@@ -140,16 +141,7 @@ test "the limit can keep a field from a relay that has the notice" with scenario
   input = """
     field text essential versions 1+
     field battery one-hop versions 2+ renewed
-    relay town version 2
-    relay mill version 1
-    relay ridge version 2
-    relay school version 2
-    relay farm version 2
-    link town mill
-    link mill farm
-    link town ridge
-    link ridge school
-    link school farm
+    {detour(2)}
     at 10 send flood from town hops 2 text="Leave now" battery="80"
     """
   stdout = """
@@ -182,16 +174,7 @@ test "a plan upgrades a relay if the way around it is too long" with scenarios {
     field zone essential versions 1+
     field area essential versions 3+
     translate area to zone versions 3+ "riverbank"="north"
-    relay town version 3
-    relay mill version 1
-    relay ridge version 3
-    relay school version 3
-    relay farm version 3
-    link town mill
-    link mill farm
-    link town ridge
-    link ridge school
-    link school farm
+    {detour(3)}
     at 10 send fire from town hops 2 area="hilltop"
     """
   stdout = """

@@ -1,6 +1,6 @@
 import sim
 import ./runner { run_quietly }
-import ./samples { essential, flood, limited, one_hop, pass_along, translated }
+import ./samples { detour, essential, flood, limited, one_hop, pass_along, translated }
 import ./scenario { parse }
 
 const committee = """
@@ -150,15 +150,8 @@ test "a notice goes just as far as its limit by the shortest route, whatever is 
 
 test "a stripped copy with hops left goes on, though a fuller one came first" {
   outcome = outcome_of("""
-    {chain}
-    relay ridge version 3
-    relay school version 3
+    {detour(3, delay_to_mill: 9)}
     relay barn version 3
-    link town ridge
-    link ridge school
-    link school farm
-    link town mill delay 9
-    link mill farm
     link farm barn
     at 20 send flood from town hops 3 battery="low"
     """)

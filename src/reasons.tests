@@ -1,23 +1,15 @@
 // Whole reports, for the reasons that they give under each `Without`.
 import server/scenarios
 import ./runner { output_of }
+import ./samples { detour }
 
 test "a relay that strips a field is named, though the way around it ends at the limit"
     with scenarios {
   input = """
     field text essential versions 1+
     field battery one-hop versions 2+ renewed
-    relay town version 2
-    relay mill version 1
-    relay ridge version 2
-    relay school version 2
-    relay farm version 2
+    {detour(2)}
     relay barn version 2
-    link town mill
-    link mill farm
-    link town ridge
-    link ridge school
-    link school farm
     link farm barn
     at 10 send flood from town hops 3 text="Leave now" battery="80"
     """
@@ -54,17 +46,8 @@ test "a relay that blocks the short route is named, though the long one ends at 
     with scenarios {
   input = """
     field area essential versions 2+
-    relay town version 2
-    relay mill version 1
-    relay ridge version 2
-    relay school version 2
-    relay farm version 2
+    {detour(2)}
     relay barn version 2
-    link town mill
-    link mill farm
-    link town ridge
-    link ridge school
-    link school farm
     link farm barn
     at 10 send fire from town hops 3 area="hilltop"
     """
