@@ -45,6 +45,18 @@ test "a hop limit of 0 is a mistake in the scenario" with scenarios {
   })
 }
 
+test "a rule that would renew a one-hop field is a mistake in the scenario" with scenarios {
+  input = """
+    field signal one-hop versions 2+
+    field battery one-hop versions 1+ renewed
+    translate signal to battery versions 2+
+    """
+  with_tool(() => {
+    stderr = "relays: line 3: battery is renewed, so it would take signal past its one hop\n"
+    expect run_command("", input: input) == CommandResult { exit_code: 1, stderr }
+  })
+}
+
 test "--plan comes after the trace and the report, and doesn't change them" with scenarios {
   plan = """
 

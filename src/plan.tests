@@ -1,6 +1,7 @@
 // Whole plans, as they're printed.
+import server/scenarios
 import ./report { plan_text }
-import ./runner { run_quietly }
+import ./runner { output_of, run_quietly }
 import ./scenario { Tick, parse }
 
 fn plan_for(target: Version, text: Str, seed: Int = 1, until: Tick? = none) -> Text {
@@ -197,6 +198,112 @@ test "with 13 candidates, the plan may not be the best" {
       Still without fire: b1, b2, b3, b4, b5, b6, b7, b8, b9
 
     """
+}
+
+test "with 13 candidates, a chain of upgrades is found against the order of the lines"
+    with scenarios {
+  input = """
+    field old essential versions 1
+    field battery one-hop versions 2+ renewed
+    relay shed version 1
+    relay new1 version 2
+    relay old1 version 1
+    relay new2 version 2
+    relay old2 version 1
+    relay new3 version 2
+    relay old3 version 1
+    relay town version 2
+    relay leaf1 version 1
+    relay leaf2 version 1
+    relay leaf3 version 1
+    relay leaf4 version 1
+    relay leaf5 version 1
+    relay leaf6 version 1
+    relay leaf7 version 1
+    relay leaf8 version 1
+    relay leaf9 version 1
+    link town old3
+    link old3 new3
+    link new3 old2
+    link old2 new2
+    link new2 old1
+    link old1 new1
+    link town shed
+    link town leaf1
+    link town leaf2
+    link town leaf3
+    link town leaf4
+    link town leaf5
+    link town leaf6
+    link town leaf7
+    link town leaf8
+    link town leaf9
+    at 10 send legacy from shed old="x"
+    at 10 send status from town battery="80"
+    """
+  stdout = """
+    Notice legacy, sent by shed at tick 10
+      old="x" (essential)
+
+      relay  version  got it at  old
+      new1   2        never
+      old1   1        never
+      new2   2        never
+      old2   1        never
+      new3   2        never
+      old3   1        never
+      town   2        never
+      leaf1  1        never
+      leaf2  1        never
+      leaf3  1        never
+      leaf4  1        never
+      leaf5  1        never
+      leaf6  1        never
+      leaf7  1        never
+      leaf8  1        never
+      leaf9  1        never
+
+      Without the notice: leaf1, leaf2, leaf3, leaf4, leaf5, leaf6, leaf7, leaf8, leaf9, new1, new2, new3, old1, old2, old3, town
+        town (version 2) doesn't understand old, and a neighbor has no translation for it
+
+    Notice status, sent by town at tick 10
+      battery="80" (one-hop)
+
+      relay  version  got it at  battery
+      shed   1        11         unread
+      new1   2        16         missing
+      old1   1        15         missing
+      new2   2        14         missing
+      old2   1        13         missing
+      new3   2        12         missing
+      old3   1        11         unread
+      leaf1  1        11         unread
+      leaf2  1        11         unread
+      leaf3  1        11         unread
+      leaf4  1        11         unread
+      leaf5  1        11         unread
+      leaf6  1        11         unread
+      leaf7  1        11         unread
+      leaf8  1        11         unread
+      leaf9  1        11         unread
+
+      Without battery as written: new1, new2, new3, old1, old2
+        old3 (version 1) doesn't understand battery, so it drops that field
+
+    Relays in the way
+      relay  version  doesn't understand  hindered
+      old3   1        battery             status
+      town   2        old                 legacy
+
+    Settled at tick 17. Packets: 96 sent, 0 lost.
+
+    Plan for version 2: upgrade old1, old2, old3 (may not be the best)
+      Wants met: 3 of 10 now, 6 with the plan
+      Harmful to add: shed
+      Still without legacy: new1, old1, new2, old2, new3, old3, town, leaf1, leaf2, leaf3, leaf4, leaf5, leaf6, leaf7, leaf8, leaf9
+
+    """
+  expect output_of(input, "--plan 2") == stdout
 }
 
 test "a notice that's left out keeps its place among the others" {

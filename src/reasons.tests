@@ -261,3 +261,162 @@ test "a relay that strips a field is named, though the other copy that has it is
     """
   expect output_of(input, "--plan 2") == stdout
 }
+
+test "a relay that's rolled back behind a mended link holds the notice back" with scenarios {
+  input = """
+    field area essential versions 2+
+    relay town version 2
+    relay mill version 2
+    relay farm version 2
+    relay isle version 2
+    link town mill
+    link mill farm
+    at 5 cut mill farm
+    at 10 send flood from town area="marsh"
+    at 20 upgrade mill to 1
+    at 30 mend mill farm
+    """
+  stdout = """
+    Notice flood, sent by town at tick 10
+      area="marsh" (essential)
+
+      relay  version  got it at  area
+      mill   1        11         intact
+      farm   2        never
+      isle   2        never
+
+      Without the notice: farm
+        mill (version 1) no longer understands area, so it holds the notice back
+      Without the notice: isle
+        no links lead there from the author
+
+    Relays in the way
+      relay  version  doesn't understand  hindered
+      mill   1        area                flood
+
+    Settled at tick 32. Packets: 14 sent, 0 lost.
+
+    """
+  expect output_of(input) == stdout
+}
+
+test "a relay that has retired a field is named for the translation that it would block"
+    with scenarios {
+  input = """
+    field zone essential versions 1-3
+    field area essential versions 3+
+    translate area to zone versions 3
+    relay town version 3
+    relay mill version 1
+    relay ridge version 4
+    relay barn version 1
+    link town mill
+    link town ridge
+    link ridge barn
+    at 10 send flood from town area="marsh"
+    """
+  stdout = """
+    Notice flood, sent by town at tick 10
+      area="marsh" (essential)
+
+      relay  version  got it at  area
+      mill   1        11         as zone="marsh"
+      ridge  4        11         intact
+      barn   1        never
+
+      Without the notice: barn
+        barn (version 1) doesn't understand area, and a neighbor has no translation for it
+        ridge (version 4) doesn't understand zone, and a neighbor has no translation for it
+      Without area as written: mill
+        mill (version 1) doesn't understand area, so it needs a translation
+
+    Relays in the way
+      relay  version  doesn't understand  hindered
+      mill   1        area                flood
+      ridge  4        zone                flood
+      barn   1        area                flood
+
+    Settled at tick 13. Packets: 18 sent, 0 lost.
+
+    """
+  expect output_of(input) == stdout
+}
+
+test "a relay that blocks the short route is named for each field that it lacks" with scenarios {
+  input = """
+    field area essential versions 2+
+    field depth essential versions 2+
+    {detour(2)}
+    relay barn version 2
+    link farm barn
+    at 10 send flood from town hops 3 area="marsh" depth="3"
+    """
+  stdout = """
+    Notice flood, sent by town at tick 10, hop limit 3
+      area="marsh" (essential)
+      depth="3" (essential)
+
+      relay   version  got it at  area    depth
+      mill    1        never
+      ridge   2        11         intact  intact
+      school  2        12         intact  intact
+      farm    2        13         intact  intact
+      barn    2        never
+
+      Without the notice: mill
+        mill (version 1) doesn't understand area, and a neighbor has no translation for it
+        mill (version 1) doesn't understand depth, and a neighbor has no translation for it
+        it reached its hop limit at farm
+      Without the notice: barn
+        it reached its hop limit at farm
+        mill (version 1) doesn't understand area, and a neighbor has no translation for it
+        mill (version 1) doesn't understand depth, and a neighbor has no translation for it
+
+    Relays in the way
+      relay  version  doesn't understand  hindered
+      mill   1        area, depth         flood
+
+    Settled at tick 14. Packets: 30 sent, 0 lost.
+
+    """
+  expect output_of(input) == stdout
+}
+
+test "a relay is named if the copy that's past it is too short of hops for some recipient"
+    with scenarios {
+  input = """
+    field area essential versions 2+
+    {detour(2)}
+    relay barn version 2
+    relay shed version 2
+    link farm barn delay 9
+    link barn shed
+    at 20 send flood from town hops 4 area="marsh"
+    """
+  stdout = """
+    Notice flood, sent by town at tick 20, hop limit 4
+      area="marsh" (essential)
+
+      relay   version  got it at  area
+      mill    1        never
+      ridge   2        21         intact
+      school  2        22         intact
+      farm    2        23         intact
+      barn    2        never
+      shed    2        never
+
+      Without the notice: mill
+        mill (version 1) doesn't understand area, and a neighbor has no translation for it
+      Without the notice: barn, shed
+        it has yet to cross the link between barn and farm
+        mill (version 1) doesn't understand area, and a neighbor has no translation for it
+
+    Relays in the way
+      relay  version  doesn't understand  hindered
+      mill   1        area                flood
+
+    Stopped before it settled, last active at tick 24. Packets: 35 sent, 0 lost.
+
+    """
+  expect output_of(input, "--until 25") == stdout
+}

@@ -52,6 +52,46 @@ test "a translation is marked where the relay can't read that either" {
   ]
 }
 
+test "each relay is shown the translation by the shortest chain, and then the earlier rule" {
+  text = """
+    field point essential versions 4
+    field area essential versions 3-4
+    field zone essential versions 1-2
+    field parish essential versions 2
+    translate point to area versions 4 "51,2"="riverbank"
+    translate area to zone versions 4 "riverbank"="north"
+    translate area to zone versions 4 "riverbank"="south"
+    translate point to parish versions 4 "51,2"="Elm"
+    relay town version 4
+    relay mill version 1
+    relay ridge version 2
+    link town mill
+    link town ridge
+    at 10 send flood from town point="51,2"
+    """
+  expect report_on(text) == """
+    Notice flood, sent by town at tick 10
+      point="51,2" (essential)
+
+      relay  version  got it at  point
+      mill   1        11         as zone="north"
+      ridge  2        11         as parish="Elm"
+
+      Without point as written: mill
+        mill (version 1) doesn't understand point, so it needs a translation
+      Without point as written: ridge
+        ridge (version 2) doesn't understand point, so it needs a translation
+
+    Relays in the way
+      relay  version  doesn't understand  hindered
+      mill   1        point               flood
+      ridge  2        point               flood
+
+    Settled at tick 12. Packets: 12 sent, 0 lost.
+
+    """
+}
+
 // A generation that bridges an old field and a new one, and turns the zone back into this area.
 fn bridged(area: Str) -> Text {
   """

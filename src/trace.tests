@@ -62,3 +62,55 @@ test "a trace counts an offer's hop, whether it's sent, lost or repeated" with s
     "tick 10: b -> a: receipt for flood []",
   ]
 }
+
+test "a trace shows a copy refused after a rollback, and the translation that follows"
+    with scenarios {
+  input = """
+    field area essential versions 2+
+    field zone essential versions 1+
+    translate area to zone versions 2+ "riverbank"="north"
+    relay town version 2
+    relay mill version 2
+    link town mill delay 2
+    at 10 send flood from town area="riverbank"
+    at 11 upgrade mill to 1
+    """
+  stdout = """
+    tick 0: mill -> town: hello 0 [area zone]
+    tick 0: town -> mill: hello 0 [area zone]
+    tick 2: town -> mill: receipt for hello 0
+    tick 2: mill -> town: receipt for hello 0
+    tick 10: town writes flood
+    tick 10: town acts on flood [area="riverbank"]
+    tick 10: town -> mill: offer flood [area="riverbank"]
+    tick 11: mill changes to version 1
+    tick 11: mill -> town: hello 1 [zone]
+    tick 12: mill refuses flood [area="riverbank"]
+    tick 13: town -> mill: receipt for hello 1
+    tick 13: town -> mill: offer flood [zone(for area)="north"]
+    tick 15: town -> mill: offer flood [zone(for area)="north"]
+    tick 15: mill acts on flood [zone(for area)="north"]
+    tick 15: mill -> town: offer flood [zone(for area)="north"]
+    tick 15: mill -> town: receipt for flood [zone(for area)="north"]
+    tick 17: mill -> town: receipt for flood [zone(for area)="north"]
+    tick 17: town acts on flood [zone(for area)="north"]
+    tick 17: town -> mill: receipt for flood [zone(for area)="north"]
+
+    Notice flood, sent by town at tick 10
+      area="riverbank" (essential)
+
+      relay  version  got it at  area
+      mill   1        15         as zone="north"
+
+      Without area as written: mill
+        mill (version 1) doesn't understand area, so it needs a translation
+
+    Relays in the way
+      relay  version  doesn't understand  hindered
+      mill   1        area                flood
+
+    Settled at tick 19. Packets: 13 sent, 0 lost.
+
+    """
+  expect output_of(input, "--trace") == stdout
+}
