@@ -1,6 +1,7 @@
 import random
-import ./model { can_act, delivered, is_within, links_crossed, model_hop }
-import ./route_model { Search }
+import ./endings { Ending }
+import ./model { can_act, is_within }
+import ./route_model { is_alone_on_a_route }
 import ./runner { run_quietly }
 import ./samples { detour }
 import ./scenario { Tick, parse }
@@ -201,64 +202,46 @@ test "a relay that drops a field isn't also named for another copy that can't re
     == Gap { field: "battery", relays: ["farm"], obstacles: [mill("battery", :drops)] }
 }
 
-// One notice in a generated world, at the end of a run.
-data Ending { world: read World, notice: read WorldNotice, outcome: read Outcome }
-
-fn Ending.copies_with(self, relay: Int, wanted: Field?) -> List<List<Field>> {
-  delivered(@outcome, relay, @notice).filter(held => has_wanted(held, wanted))
+// The fields of a relay's copies that have used up their hops, or else of those that haven't.
+fn Ending.copies_by_limit(self, relay: Int, is_spent: Bool) -> List<List<Field>> {
+  @held_by(relay)
+    .filter(held => @notice.allows(held.crossed + 1) != is_spent)
+    .map(held => held.fields)
 }
 
-// Those of them that have used up their hops, or else those that haven't.
-fn Ending.copies_by_limit(self, relay: Int, wanted: Field?, is_spent: Bool) -> List<List<Field>> {
-  @outcome.delivered("r{relay}", @notice.name)
-    .filter(delivery => @notice.allows(links_crossed(delivery.contents) + 1) != is_spent)
-    .map(delivery => delivery.contents.fields)
-    .filter(held => has_wanted(held, wanted))
-}
-
-fn has_wanted(fields: [Field], wanted: Field?) -> Bool {
-  wanted is none or fields.any(field => field == wanted)
-}
-
-fn Ending.version(self, relay: Int) -> Int { @outcome.versions["r{relay}"] }
-
-fn Ending.sent(self, a: Int, b: Int, held: [Field]) -> List<Field>? {
-  model_hop(@world, @version(a), @version(b), @notice.written_by(a), held)
-}
-
-// The hops at which a route to this relay last had what's wanted.
-fn Ending.last_hops(self, relay: Int, wanted: Field?) -> List<(Int, Int)> {
-  if wanted is some(field) and not @world.goes_far(field) { return [(@notice.author, relay)] }
+// The links at which a route to this relay last had what's wanted.
+fn Ending.last_links(self, relay: Int) -> List<(Int, Int)> {
+  if @wanted is some(field) and not @world.goes_far(field) { return [(@notice.author, relay)] }
   var without: List<Int> = [relay]
   for _ in @world.versions {
     for (a, b) in @world.hops() {
-      if without.has(b) and @copies_with(a, wanted).is_empty() { without.push_unique(a) }
+      if without.has(b) and @held_by(a).is_empty() { without.push_unique(a) }
     }
   }
 
   @world.hops().filter(((a, b)) => without.has(b) and not without.has(a))
 }
 
-// Finds the obstacles at a hop by trying to send each field alone.
-fn Ending.obstacles(self, a: Int, b: Int, wanted: Field?) -> List<Obstacle> {
+// Finds the obstacles at a link by trying to send each field alone.
+fn Ending.obstacles(self, a: Int, b: Int) -> List<Obstacle> {
   link = ends("r{a}", "r{b}")
-  copies = @copies_by_limit(a, wanted, is_spent: false)
+  copies = @copies_by_limit(a, is_spent: false)
   if copies.is_empty() { return [:hop_limit("r{a}")] }
   var found = List<Obstacle>()
-  if @outcome.cut_links.has(link) { found.push(:cut(link)) }
-  if copies.any(held => @sent(a, b, held) is some(sent) and has_wanted(sent, wanted)) {
+  if @is_cut(a, b) { found.push(:cut(link)) }
+  if copies.any(held => @sent(a, b, held) is some(sent) and @has_wanted(sent)) {
     return if found.is_empty() { [:under_way(link)] } else { found }
   }
 
-  if @copies_by_limit(a, wanted, is_spent: true).any(held => not is_within(held, copies)) {
+  if @copies_by_limit(a, is_spent: true).any(held => not is_within(held, copies)) {
     found.push(:hop_limit("r{a}"))
   }
 
   for field in copies.flat_map(held => copy held) {
     (relay, effect): (Int, Effect) = match @sent(a, b, [field]) {
-      none if can_act(@world, @version(a), [field]) => (b, :blocks)
+      none if can_act(@world, @world.versions[a], [field]) => (b, :blocks)
       none => (a, :withholds)
-      some(sent) if field != wanted or sent.has(field) => continue
+      some(sent) if field != @wanted or sent.has(field) => continue
       some(_) if field.kind == :essential => (b, :takes_translation)
       some(_) => (a, :drops)
     }
@@ -271,13 +254,10 @@ fn Ending.obstacles(self, a: Int, b: Int, wanted: Field?) -> List<Obstacle> {
 
 // The obstacles at the gap's edge come first. Any other is alone on some route, and is named once.
 fn Ending.check_obstacles(self, gap: Gap) {
-  wanted = @notice.written.first_where(field => gap.field == field.name)
-  search = Search(@world, @notice, @outcome, gap)
   for relay in gap.relays {
-    expected = @last_hops(number_of(relay), wanted).flat_map(((a, b)) => @obstacles(a, b, wanted))
-    at_edge = Set.of(expected)
+    at_edge = Set.of(@last_links(number_of(relay)).flat_map(((a, b)) => @obstacles(a, b)))
     expect Set.of(gap.obstacles.first_items(at_edge.size)) == at_edge
-    for added in gap.obstacles[at_edge.size..] { expect search.is_alone_on_a_route(gap, added) }
+    for added in gap.obstacles[at_edge.size..] { expect is_alone_on_a_route(self, gap, added) }
   }
 
   expect Set.of(gap.obstacles).size == gap.obstacles.size
@@ -298,7 +278,10 @@ fn check_gaps(world: World, notice: WorldNotice, outcome: Outcome, gaps: [Gap]) 
     expect own_gaps.all(gap => gap.obstacles.is_empty() != world.has_route(notice.author, n))
   }
 
-  for gap in gaps { Ending { world, notice, outcome }.check_obstacles(gap) }
+  for gap in gaps {
+    Ending(world, notice, outcome, gap.field).check_obstacles(gap)
+  }
+
   for obstacle in gaps.flat_map(gap => gap.obstacles) {
     match obstacle {
       :old_relay(blame) => expect not world.understands(outcome.versions[blame.relay], blame.field)

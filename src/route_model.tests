@@ -1,70 +1,34 @@
 // The reasons in generated networks, against a plain model that tries every route from the author.
 import random { Rng }
 import ./coverage { Coverage }
+import ./endings { Ending, Position }
 import ./gaps { Gap, Obstacle, Survey }
-import ./model { is_within, links_crossed, model_hop }
-import ./network { Outcome }
-import ./notices { Field }
+import ./model { is_within }
 import ./runner { run_quietly }
 import ./scenario { Tick, ends, parse }
-import ./worlds { World, WorldNotice, changing_world, number_of }
+import ./worlds { changing_world, number_of }
 
-// One thing that's wanted of a notice, at the end of a run. The world has the final versions.
-pub data Search { world: World, notice: read WorldNotice, outcome: read Outcome, wanted: Field? }
-
-pub fn Search.new(world: World, notice: WorldNotice, outcome: Outcome, gap: Gap) -> Search {
-  Search {
-    world: World { ..world, versions: outcome.versions.values().map(version => Int(version)) },
-    notice,
-    outcome,
-    wanted: notice.written.first_where(field => gap.field == field.name),
-  }
-}
-
-// A copy at a relay. With no limit, its links aren't counted.
-data Position { relay: Int, fields: List<Field>, crossed: Int }
-
-fn Search.has_wanted(self, fields: [Field]) -> Bool {
-  @wanted is none or fields.any(field => field == @wanted)
-}
-
-fn Search.held_by(self, relay: Int) -> List<Position> {
-  @outcome.delivered("r{relay}", @notice.name)
-    .map(each => Position {
-      relay,
-      fields: each.contents.fields,
-      crossed: links_crossed(each.contents),
-    })
-    .filter(held => @has_wanted(held.fields))
-}
-
-fn Search.has_come(self, position: Position) -> Bool {
+fn Ending.has_come(self, position: Position) -> Bool {
   as_near = @held_by(position.relay).filter(held => held.crossed <= position.crossed)
   is_within(position.fields, as_near.map(held => held.fields))
 }
 
-fn Search.is_cut(self, a: Int, b: Int) -> Bool { @outcome.cut_links.has(ends("r{a}", "r{b}")) }
-
-fn Search.sent(self, a: Int, b: Int, fields: [Field]) -> List<Field>? {
-  model_hop(@world, @world.versions[a], @world.versions[b], @notice.written_by(a), fields)
-}
-
 // Takes a copy over one link, even if that's cut. Returns none if what's wanted doesn't get there.
-fn Search.step(self, from: Position, to: Int) -> Position? {
+fn Ending.step(self, from: Position, to: Int) -> Position? {
   fields = try @sent(from.relay, to, from.fields)
   if not @has_wanted(fields) or not @notice.allows(from.crossed + 1) { return none }
   Position { relay: to, fields, crossed: if @notice.limit is none { 0 } else { from.crossed + 1 } }
 }
 
 // The author's copy at each relay of a route, for as long as it has what's wanted.
-fn Search.follow(self, route: [Int]) -> List<Position> {
+fn Ending.follow(self, route: [Int]) -> List<Position> {
   var passed: List<Position> = [Position { relay: route[0], fields: @notice.written, crossed: 0 }]
   for at in 1..route.size { passed.push(@step(passed[at - 1], route[at]) else break) }
   passed
 }
 
 // Whether a copy that this relay holds will bring what's wanted to the recipient, given time.
-fn Search.would_do(self, relay: Int, recipient: Int) -> Bool {
+fn Ending.would_do(self, relay: Int, recipient: Int) -> Bool {
   var reached = Set.of(@held_by(relay)), done = 0
   while done < reached.size {
     from = copy reached.key_at(done)
@@ -79,7 +43,7 @@ fn Search.would_do(self, relay: Int, recipient: Int) -> Bool {
 }
 
 // Every route from the author that's within the limit, and visits no relay twice.
-fn Search.routes(self) -> List<List<Int>> {
+fn Ending.routes(self) -> List<List<Int>> {
   var routes: List<List<Int>> = [[@notice.author]], done = 0
   while done < routes.size {
     route = copy routes[done]
@@ -95,14 +59,14 @@ fn Search.routes(self) -> List<List<Int>> {
 }
 
 // What an old relay at either end of a link would have to learn, for this copy to cross it.
-fn Search.lesson(self, from: Position, to: Int) -> List<Text> {
+fn Ending.lesson(self, from: Position, to: Int) -> List<Text> {
   from.fields
     .filter(field => field == @wanted or @sent(from.relay, to, [field]) is none)
     .map(field => field.name)
 }
 
 // Puts a relay on a version of its own, which has learned these fields and nothing else.
-fn Search.teaching(self, relay: Int, lesson: [Text]) -> Search {
+fn Ending.teaching(self, relay: Int, lesson: [Text]) -> Ending {
   var taught = copy self
   (version, own) = (@world.versions[relay], -1)
   taught.world.versions[relay] = own
@@ -120,7 +84,7 @@ fn Search.teaching(self, relay: Int, lesson: [Text]) -> Search {
 type Culprit = link(Obstacle) | relay(name: Text, lesson: List<Text>)
 
 // The obstacle on a route that has just one, and the place on the route of the relay before it.
-fn Search.sole_obstacle(self, route: [Int]) -> (Culprit, Int)? {
+fn Ending.sole_obstacle(self, route: [Int]) -> (Culprit, Int)? {
   passed = @follow(route)
   cuts = List.filled_by(route.size - 1, at => at).filter(at => @is_cut(route[at], route[at + 1]))
   if passed.size == route.size {
@@ -154,7 +118,7 @@ fn is_named(culprit: Culprit, reasons: [Obstacle]) -> Bool {
 }
 
 // Returns the kinds of obstacle that were hidden behind another relay that has what's wanted.
-fn Search.check_routes(self, gap: Gap) -> Set<Text> {
+fn Ending.check_routes(self, gap: Gap) -> Set<Text> {
   var hidden = Set<Text>()
   for route in @routes() {
     recipient = route[route.size - 1]
@@ -177,14 +141,14 @@ fn Search.check_routes(self, gap: Gap) -> Set<Text> {
 // A copy that has been helped past an obstacle, and the real ones that it has met since.
 data Convoy { helped: Position, real: List<Position> }
 
-fn Search.advance(self, convoy: Convoy, to: Int) -> Convoy? {
+fn Ending.advance(self, convoy: Convoy, to: Int) -> Convoy? {
   if @is_cut(convoy.helped.relay, to) { return none }
   real = Set.of(convoy.real.filter_map(held => @step(held, to)) + @held_by(to)).keys()
   Convoy { helped: try @step(convoy.helped, to), real }
 }
 
 // Whether a helped copy gets into the gap by some route on which no real copy does.
-fn Search.needs_help(self, gap: Gap, convoys: [Convoy]) -> Bool {
+fn Ending.needs_help(self, gap: Gap, convoys: [Convoy]) -> Bool {
   var reached = Set.of(convoys), done = 0
   while done < reached.size {
     convoy = copy reached.key_at(done)
@@ -200,7 +164,7 @@ fn Search.needs_help(self, gap: Gap, convoys: [Convoy]) -> Bool {
 
 // Where a real copy would get on this link and the next, if the obstacle were all that's in its
 // way.
-fn Search.help(self, held: Position, to: Int, obstacle: Obstacle) -> List<Convoy> {
+fn Ending.help(self, held: Position, to: Int, obstacle: Obstacle) -> List<Convoy> {
   link = ends("r{held.relay}", "r{to}")
   :old_relay(blame) = obstacle else {
     if obstacle != (if @is_cut(held.relay, to) { :cut(link) } else { :under_way(link) }) {
@@ -220,9 +184,12 @@ fn Search.help(self, held: Position, to: Int, obstacle: Obstacle) -> List<Convoy
 }
 
 // Whether the obstacle is alone on some route to the gap, which may visit a relay twice.
-pub fn Search.is_alone_on_a_route(self, gap: Gap, obstacle: Obstacle) -> Bool {
-  @needs_help(gap, @world.hops()
-    .flat_map(((a, b)) => { @held_by(a).flat_map(held => @help(held, b, obstacle)) }))
+pub fn is_alone_on_a_route(ending: Ending, gap: Gap, obstacle: Obstacle) -> Bool {
+  convoys = ending.world.hops().flat_map(((a, b)) => {
+    ending.held_by(a).flat_map(held => ending.help(held, b, obstacle))
+  })
+
+  ending.needs_help(gap, convoys)
 }
 
 fn check_some_world(edit rng: Rng) -> Set<Text> {
@@ -235,7 +202,7 @@ fn check_some_world(edit rng: Rng) -> Set<Text> {
     :send(author, written) = step.change else continue
     notice = world.notices[number_of(written.notice)]
     for gap in Survey(scenario, outcome).gaps(Coverage { scenario, outcome, author, written }) {
-      hidden.add_all(Search(world, notice, outcome, gap).check_routes(gap))
+      hidden.add_all(Ending(world, notice, outcome, gap.field).check_routes(gap))
     }
   }
 
