@@ -214,12 +214,12 @@ fn Ending.last_links(self, relay: Int) -> List<(Int, Int)> {
   if @wanted is some(field) and not @world.goes_far(field) { return [(@notice.author, relay)] }
   var without: List<Int> = [relay]
   for _ in @world.versions {
-    for (a, b) in @world.hops() {
+    for (a, b) in @world.links_both_ways() {
       if without.has(b) and @held_by(a).is_empty() { without.push_unique(a) }
     }
   }
 
-  @world.hops().filter(((a, b)) => without.has(b) and not without.has(a))
+  @world.links_both_ways().filter(((a, b)) => without.has(b) and not without.has(a))
 }
 
 // Finds the obstacles at a link by trying to send each field alone.

@@ -66,7 +66,7 @@ pub fn model_copies(world: World, notice: WorldNotice) -> List<List<List<Field>>
   var round = 1
   while notice.allows(round) {
     before = copy copies
-    for (a, b) in world.hops() {
+    for (a, b) in world.links_both_ways() {
       for held in before[a] {
         sent = model_hop(world, world.versions[a], world.versions[b], notice.written_by(a), held)
           else continue
@@ -137,7 +137,7 @@ fn check_delivery(world: World, relay: Int, version: Int, contents: NoticeCopy) 
 
 fn check_nothing_unsent(world: World, notice: WorldNotice, versions: [Int], outcome: Outcome) {
   expect delivered(outcome, notice.author, notice).first() == notice.written
-  for (a, b) in world.hops() {
+  for (a, b) in world.links_both_ways() {
     if outcome.cut_links.has(ends("r{a}", "r{b}")) { continue }
     for delivery in outcome.delivered("r{a}", notice.name) {
       (held, links) = (delivery.contents.fields, links_crossed(delivery.contents) + 1)
@@ -188,7 +188,7 @@ fn History.observe(edit self, world: World, happening: Happening) {
     :changed(:mend(link)) => _ = @cut_links.swap_remove(link)
     :sent(from, packet) => {
       (a, b) = (number_of(from), number_of(packet.to))
-      expect world.hops().has((a, b)) and not @cut_links.has(ends(from, packet.to))
+      expect world.links_both_ways().has((a, b)) and not @cut_links.has(ends(from, packet.to))
       :offer(offer) = packet.message else return
       expect @explains(world, a, b, offer.contents)
       @given[b].push_unique(offer.contents)

@@ -1,5 +1,6 @@
-// Plans for generated networks, against the ticket's words. What each relay would get comes from
-// the plain model, or from a real run with losses, and never from the planner's own floods.
+// Plans for generated networks, against README.md's rules for wants, harm and the best plan. What
+// each relay would get comes from the plain model, or from a real run with losses, and never from
+// the planner's own floods.
 import random { Rng }
 import ./model { delivered, model_copies }
 import ./network { Outcome }

@@ -34,7 +34,7 @@ fn Ending.would_do(self, relay: Int, recipient: Int) -> Bool {
     from = copy reached.key_at(done)
     done += 1
     if from.relay == recipient { return true }
-    for (a, b) in @world.hops() {
+    for (a, b) in @world.links_both_ways() {
       if a == from.relay and not @is_cut(a, b) { reached.add(@step(from, b) else continue) }
     }
   }
@@ -48,7 +48,7 @@ fn Ending.routes(self) -> List<List<Int>> {
   while done < routes.size {
     route = copy routes[done]
     done += 1
-    for (a, b) in @world.hops() {
+    for (a, b) in @world.links_both_ways() {
       if route.last() == a and not route.has(b) and @notice.allows(route.size) {
         routes.push(route + [b])
       }
@@ -154,7 +154,7 @@ fn Ending.needs_help(self, gap: Gap, convoys: [Convoy]) -> Bool {
     convoy = copy reached.key_at(done)
     done += 1
     if gap.relays.has("r{convoy.helped.relay}") and convoy.real.is_empty() { return true }
-    for (a, b) in @world.hops() {
+    for (a, b) in @world.links_both_ways() {
       if a == convoy.helped.relay { reached.add(@advance(convoy, b) else continue) }
     }
   }
@@ -179,13 +179,14 @@ fn Ending.help(self, held: Position, to: Int, obstacle: Obstacle) -> List<Convoy
   taught = @teaching(relay, lesson)
   first = taught.advance(Convoy { helped: held, real: [] }, to) else return []
   if relay != to { return [first] }
-  [first]
-    + @world.hops().filter(((a, _)) => a == to).filter_map(((_, b)) => taught.advance(first, b))
+  [first] + @world.links_both_ways()
+    .filter(((a, _)) => a == to)
+    .filter_map(((_, b)) => taught.advance(first, b))
 }
 
 // Whether the obstacle is alone on some route to the gap, which may visit a relay twice.
 pub fn is_alone_on_a_route(ending: Ending, gap: Gap, obstacle: Obstacle) -> Bool {
-  convoys = ending.world.hops().flat_map(((a, b)) => {
+  convoys = ending.world.links_both_ways().flat_map(((a, b)) => {
     ending.held_by(a).flat_map(held => ending.help(held, b, obstacle))
   })
 

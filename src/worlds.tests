@@ -206,8 +206,7 @@ pub fn World.renews(self, version: Int, name: Str) -> Bool {
   @understands(version, name) and @fields.any(field => field.name == name and field.is_renewed)
 }
 
-// Each link, in both directions.
-pub fn World.hops(self) -> List<(Int, Int)> { @links + @links.map(((a, b)) => (b, a)) }
+pub fn World.links_both_ways(self) -> List<(Int, Int)> { @links + @links.map(((a, b)) => (b, a)) }
 
 pub fn World.goes_far(self, field: Field) -> Bool {
   field.kind != :one_hop
@@ -216,7 +215,7 @@ pub fn World.goes_far(self, field: Field) -> Bool {
 
 // Whether a field is meant to reach this relay, if every relay on the way understands it.
 pub fn World.is_meant_for(self, notice: WorldNotice, field: Field, relay: Int) -> Bool {
-  @goes_far(field) or relay == notice.author or @hops().has((notice.author, relay))
+  @goes_far(field) or relay == notice.author or @links_both_ways().has((notice.author, relay))
 }
 
 // Whether some route joins them, of no more than `max_links`.
@@ -224,7 +223,7 @@ pub fn World.has_route(self, from: Int, to: Int, max_links: Int? = none) -> Bool
   var reached: List<Int> = [from]
   for _ in 0..(max_links else @versions.size) {
     before = copy reached
-    for (a, b) in @hops() {
+    for (a, b) in @links_both_ways() {
       if before.has(a) { reached.push_unique(b) }
     }
   }
