@@ -1,13 +1,26 @@
 // What became of one notice: what each recipient got of it.
 import ./network { Outcome }
 import ./notices { Field, NoticeCopy }
-import ./scenario { Scenario, ends }
+import ./scenario { Scenario, Tick, ends }
 
 pub data Coverage {
   scenario: read Scenario,
   outcome: read Outcome,
   author: Str,
   written: read NoticeCopy,
+  sent_at: Tick,
+}
+
+// Each notice in the order that it was sent, less those that a stopped run didn't come to.
+pub fn sent_notices(scenario: Scenario, outcome: Outcome) -> List<Coverage> {
+  var sent = List<Coverage>()
+  for step in scenario.steps {
+    if step.at > outcome.last_tick { break }
+    :send(author, written) = step.change else continue
+    sent.push(Coverage { scenario, outcome, author, written, sent_at: step.at })
+  }
+
+  sent
 }
 
 pub fn Coverage.recipients(self) -> List<Text> {

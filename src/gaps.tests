@@ -1,4 +1,5 @@
 import random
+import ./coverage { sent_notices }
 import ./endings { Ending }
 import ./model { can_act, is_within }
 import ./route_model { is_alone_on_a_route }
@@ -8,13 +9,9 @@ import ./scenario { Tick, parse }
 import ./worlds { World, WorldNotice, changing_world, number_of, steady_world }
 
 fn gaps_of(scenario: Scenario, outcome: Outcome, notice: Str) -> List<Gap> {
-  for step in scenario.steps {
-    :send(author, written) = step.change else continue
-    if written.notice != notice { continue }
-    return Survey(scenario, outcome).gaps(Coverage { scenario, outcome, author, written })
-  }
-
-  panic("no such notice")
+  coverage = sent_notices(scenario, outcome).first_where(each => each.written.notice == notice)
+    else panic("no such notice")
+  Survey(scenario, outcome).gaps(coverage)
 }
 
 const committee = """

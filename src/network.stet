@@ -4,7 +4,7 @@ import random
 import ./forwarding { Abilities }
 import ./notices { NoticeCopy }
 import ./relay { Event, Message, Packet, Relay, Topic }
-import ./scenario { Change, Ends, Scenario, Step, Tick, ends }
+import ./scenario { Change, Ends, Scenario, Tick, ends }
 import ./standard { Version }
 
 pub type Happening =
@@ -30,11 +30,6 @@ pub data Outcome {
 // What a relay got of a notice, in the order that it came.
 pub fn Outcome.delivered(self, relay: Str, notice: Str) -> [Delivery] {
   if @deliveries.get((copy relay, copy notice)) is some(deliveries) { deliveries } else { [] }
-}
-
-// The scenario's steps, less those that a stopped run didn't come to.
-pub fn Outcome.steps_taken(self, scenario: Scenario) -> [Step] {
-  scenario.steps[..scenario.steps.partition_point(step => step.at <= @last_tick)]
 }
 
 data Timer { relay: Text, neighbor: Text, topic: Topic }

@@ -1,5 +1,5 @@
 // Which relays to put on a version, so that those already on it get the most, and nobody is harmed.
-import ./coverage { Coverage }
+import ./coverage { sent_notices }
 import ./flood { Flood }
 import ./mesh { Mesh, RelayId }
 import ./network { Outcome }
@@ -25,12 +25,9 @@ pub type Prospect = left_out | judged(List<Shortfall>)
 pub fn make_plan(scenario: Scenario, outcome: Outcome, target: Version) -> Plan {
   mesh = Mesh(scenario, outcome, target)
   var trials = List<Trial>(), notices = Map<Text, Prospect>()
-  for step in outcome.steps_taken(scenario) {
-    :send(author, written) = step.change else continue
-    notices[written.notice] = :left_out
-    if trial_of(mesh, Coverage { scenario, outcome, author, written }) is some(trial) {
-      trials.push(trial)
-    }
+  for coverage in sent_notices(scenario, outcome) {
+    notices[coverage.written.notice] = :left_out
+    if trial_of(mesh, coverage) is some(trial) { trials.push(trial) }
   }
 
   var floods = trials.map(trial => trial.flood)

@@ -1,6 +1,6 @@
 // The text that the command prints.
 import unicode
-import ./coverage { Coverage }
+import ./coverage { Coverage, sent_notices }
 import ./gaps { Blame, Gap, Obstacle, Survey }
 import ./lines { value_text }
 import ./network { Outcome }
@@ -12,11 +12,12 @@ import ./trial { Shortfall }
 pub fn report(scenario: Scenario, outcome: Outcome) -> Text {
   survey = Survey(scenario, outcome)
   var text = "", blockers = Map<Text, Blocker>()
-  for step in outcome.steps_taken(scenario) {
-    :send(author, written) = step.change else continue
-    coverage = Coverage { scenario, outcome, author, written }
+  for coverage in sent_notices(scenario, outcome) {
+    written = coverage.written
     limit = written.hops.map(hops => ", hop limit {hops.limit}") else ""
-    text.add("Notice {written.notice}, sent by {author} at tick {step.at}{limit}\n")
+    text.add(
+      "Notice {written.notice}, sent by {coverage.author} at tick {coverage.sent_at}{limit}\n"
+    )
     for field in written.fields { text.add("  {field_text(field)} ({field.kind.word})\n") }
     text.add("\n{recipient_table(coverage)}\n")
 

@@ -426,7 +426,7 @@ fn model_report(world: World, scenario: Scenario, outcome: Outcome) -> Text {
     }
 
     text.add(model_table(world, notice, outcome))
-    coverage = Coverage { scenario, outcome, author, written: first.contents }
+    coverage = Coverage { scenario, outcome, author, written: first.contents, sent_at: first.at }
     for gap in Survey(scenario, outcome).gaps(coverage) {
       lacked = gap.field.map(name => "{name} as written") else "the notice"
       text.add("Without {lacked}: {gap.relays.join(", ")}\n")

@@ -1,6 +1,6 @@
 // The reasons in generated networks, against a plain model that tries every route from the author.
 import random { Rng }
-import ./coverage { Coverage }
+import ./coverage { sent_notices }
 import ./endings { Ending, Position }
 import ./gaps { Gap, Obstacle, Survey }
 import ./model { is_within }
@@ -199,10 +199,9 @@ fn check_some_world(edit rng: Rng) -> Set<Text> {
   until: Tick? = if rng.chance(0.5) { rng.between(10, 60) } else { none }
   outcome = run_quietly(scenario, rng.below(1000), until)
   var hidden = Set<Text>()
-  for step in outcome.steps_taken(scenario) {
-    :send(author, written) = step.change else continue
-    notice = world.notices[number_of(written.notice)]
-    for gap in Survey(scenario, outcome).gaps(Coverage { scenario, outcome, author, written }) {
+  for coverage in sent_notices(scenario, outcome) {
+    notice = world.notices[number_of(coverage.written.notice)]
+    for gap in Survey(scenario, outcome).gaps(coverage) {
       hidden.add_all(Ending(world, notice, outcome, gap.field).check_routes(gap))
     }
   }

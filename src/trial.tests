@@ -1,3 +1,4 @@
+import ./coverage { sent_notices }
 import ./runner { run_quietly }
 import ./samples { one_hop }
 import ./scenario { parse }
@@ -13,13 +14,12 @@ const committee = """
 
 data Findings { wants: Size, met: Size?, shortfalls: List<Shortfall> = [] }
 
-// Judges the first step's notice, with these relays on version 3.
+// Judges the first notice, with these relays on version 3.
 fn findings(lines: Str, upgrades: Str) -> Findings? {
   scenario = parse("{committee}\n{lines}")
   outcome = run_quietly(scenario)
   mesh = Mesh(scenario, outcome, 3)
-  :send(author, written) = scenario.steps[0].change else panic("the first step is a notice")
-  var trial = try trial_of(mesh, Coverage { scenario, outcome, author, written })
+  var trial = try trial_of(mesh, sent_notices(scenario, outcome)[0])
   versions = mesh.versions_with(upgrades.words().map(name => mesh.id_of(name)))
   wants = trial.want_count()
   met = trial.wants_met(versions) else return Findings { wants, met: none }
