@@ -2,8 +2,10 @@
 // this has no packets or time. It takes each copy over each link, as a relay would send it.
 import bitset { BitSet }
 import ./forwarding { Hop }
-import ./mesh { Mesh, RelayId, VersionId, place_in }
+import ./mesh { Mesh, RelayId, VersionId }
 import ./notices { Field, HopLimit, NoticeCopy, max_hop_limit }
+import ./numbering { number_in }
+import ./rollout { Rollout }
 
 // A copy's place in a flood's `copies`.
 pub type CopyId = Size
@@ -42,9 +44,9 @@ pub type Flood {
   covering: List<Comparisons> = [],              // by copy
 }
 
-pub fn Flood.new(mesh: Mesh, author: RelayId, written: NoticeCopy) -> Flood {
+pub fn Flood.new(rollout: Rollout, author: RelayId, written: NoticeCopy) -> Flood {
   // No route is long enough to tell the highest limit from none.
-  var flood = Flood { mesh, author, limit: written.hops?.limit else max_hop_limit }
+  var flood = Flood { mesh: rollout.mesh, author, limit: written.hops?.limit else max_hop_limit }
   _ = flood.id_of(NoticeCopy { ..written, hops: none })
   flood
 }
@@ -111,7 +113,8 @@ fn Flood.send(
   sending = Sending { held, sender: versions[from], is_author: from == @author }
   if not @adapted.has(sending) { @adapt(sending) }
   by_receiver = @adapted[sending]
-  for to in @mesh.neighbors[from] {
+  for exit in @mesh.exits[from] {
+    to = exit.to
     sent = by_receiver[versions[to]] else continue
     if not progress.offered.add(sent * versions.size + to) { continue }
     if @shelve(edit progress.shelves[to], sent) { news.push((to, sent)) }
@@ -133,14 +136,14 @@ fn Flood.adapt(edit self, sending: Sending) {
 // Copies with the same fields get the same number, whatever the fields' order.
 fn Flood.id_of(edit self, take held: NoticeCopy) -> CopyId {
   held.fields.sort_by(field => (field.original_name(), field.name[..], field.value[..]))
-  if @copies.add(held) {
+  id = number_in(edit @copies, held)
+  if id == @covering.size {
     essentials = held.fields.filter(field => field.kind == :essential)
     @covering.push(Comparisons {})
-    @essentials.add(essentials)
-    @essentials_of.push(place_in(@essentials, essentials))
+    @essentials_of.push(number_in(edit @essentials, essentials))
   }
 
-  place_in(@copies, held)
+  id
 }
 
 // Does what `Shelf.add` does, for numbered copies.

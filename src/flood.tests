@@ -21,13 +21,13 @@ test "a flood goes by the versions and the cut links that the run leaves, and re
     at 50 upgrade mill to 1
     at 50 cut town isle
     """)
-  mesh = Mesh(scenario, run_quietly(scenario), 3)
-  expect mesh.candidates == [1]
+  rollout = Rollout(scenario, run_quietly(scenario), 3)
+  expect rollout.candidates == [1]
 
   written = flood([essential("area", "marsh"), one_hop("battery", "80")])
-  var afresh = Flood(mesh, 0, written)
-  expect afresh.spread(mesh.versions) == [[0], [], [], []]
-  expect afresh.spread(mesh.versions_with([1])) == [[0], [0], [0], []]
+  var afresh = Flood(rollout, 0, written)
+  expect afresh.spread(rollout.mesh.versions) == [[0], [], [], []]
+  expect afresh.spread(rollout.versions_with([1])) == [[0], [0], [0], []]
   expect afresh.copies_of([0]) == [written]
 }
 
@@ -38,10 +38,10 @@ test "a stripped copy goes on where the fuller one has used up its hops" {
     relay barn version 2
     link farm barn
     """)
-  mesh = Mesh(scenario, run_quietly(scenario), 2)
+  rollout = Rollout(scenario, run_quietly(scenario), 2)
   (battery, limit) = (one_hop("battery", "80"), each(2, 3, 4))
-  var afresh = Flood(mesh, 0, limited([battery], 0, HopLimit(limit)))
-  at_barn = afresh.spread(mesh.versions)[mesh.id_of("barn")]
+  var afresh = Flood(rollout, 0, limited([battery], 0, HopLimit(limit)))
+  at_barn = afresh.spread(rollout.mesh.versions)[rollout.mesh.id_of("barn")]
   expect afresh.copies_of(at_barn) == match limit {
     2 => []
     3 => [flood([])]
@@ -62,11 +62,11 @@ test "a flood ends as a real run does, whatever is lost and whatever it spread b
     world = steady_world(edit rng, if round < 10 { :jumbled } else { :detours })
     scenario = parse(world.text)
     outcome = run_quietly(scenario, seed)
-    mesh = Mesh(scenario, outcome, Version(rng.between(1, 4)))
+    rollout = Rollout(scenario, outcome, Version(rng.between(1, 4)))
     for notice in world.notices {
-      var afresh = Flood(mesh, notice.author, notice.first_copy())
-      _ = afresh.spread(mesh.versions_with(mesh.candidates))
-      for relay, shelf in afresh.spread(mesh.versions) {
+      var afresh = Flood(rollout, notice.author, notice.first_copy())
+      _ = afresh.spread(rollout.versions_with(rollout.candidates))
+      for relay, shelf in afresh.spread(rollout.mesh.versions) {
         got = outcome.delivered("r{relay}", notice.name)
           .map(delivery => NoticeCopy { ..delivery.contents, hops: none })
         expect are_as_full(afresh.copies_of(shelf), got)
@@ -82,16 +82,16 @@ test "a limit that stops nothing gives a flood no more to work out" (seed: Int) 
   for _ in 0..10 {
     world = steady_world(edit rng)
     scenario = parse(world.text)
-    mesh = Mesh(scenario, run_quietly(scenario, seed), Version(rng.between(1, 4)))
+    rollout = Rollout(scenario, run_quietly(scenario, seed), Version(rng.between(1, 4)))
     for notice in world.notices {
       counts: [HopCount?; 2] = [
         none,
         HopCount { limit: HopLimit(rng.between(1000, max_hop_limit)) },
       ]
       work = counts.map(hops => {
-        var afresh = Flood(mesh, notice.author, NoticeCopy { ..notice.first_copy(), hops })
-        _ = afresh.spread(mesh.versions)
-        _ = afresh.spread(mesh.versions_with(mesh.candidates))
+        var afresh = Flood(rollout, notice.author, NoticeCopy { ..notice.first_copy(), hops })
+        _ = afresh.spread(rollout.mesh.versions)
+        _ = afresh.spread(rollout.versions_with(rollout.candidates))
         (afresh.copies.size, afresh.adapted.size)
       })
 

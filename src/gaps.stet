@@ -4,11 +4,10 @@ part routes
 import bitset { BitSet }
 import ./coverage { Coverage }
 import ./forwarding { Abilities, Hop, has_hops_left, stops }
-import ./mesh { RelayId, place_in }
-import ./network { Outcome }
+import ./mesh { Exit, Mesh, RelayId, VersionId }
 import ./notices { Field, NoticeCopy, max_hop_limit }
-import ./scenario { Ends, Scenario, ends }
-import ./standard { Version }
+import ./numbering { number_in }
+import ./scenario { Ends, ends }
 
 // What comes of a relay's not understanding a field.
 pub type Effect =
@@ -28,32 +27,9 @@ pub data Gap {
   obstacles: List<Obstacle>,
 }
 
-// The network at the end of a run, arranged for finding gaps.
-pub type Survey {
-  neighbors: Map<Text, List<Text>> = Map(),
-  by_version: Map<Version, Abilities> = Map(),
-  chart: Chart,
-}
-
-pub fn Survey.new(scenario: Scenario, outcome: Outcome) -> Survey {
-  var survey = Survey { chart: Chart(scenario, outcome) }
-  for relay, version in outcome.versions {
-    survey.neighbors[relay] = []
-    if not survey.by_version.has(version) {
-      survey.by_version[version] = scenario.standard.abilities(version)
-    }
-  }
-
-  for (a, b), _ in scenario.links {
-    survey.neighbors[a].push(b)
-    survey.neighbors[b].push(a)
-  }
-
-  survey
-}
-
-pub fn Survey.gaps(self, coverage: Coverage) -> List<Gap> {
-  @gaps_in(coverage, none) + coverage.written.fields.flat_map(field => @gaps_in(coverage, field))
+pub fn find_gaps(mesh: Mesh, coverage: Coverage) -> List<Gap> {
+  gaps_in(mesh, coverage, none)
+    + coverage.written.fields.flat_map(field => gaps_in(mesh, coverage, field))
 }
 
 // Here and below, `wanted` is a field as its author wrote it, or none for any copy of the notice.
@@ -61,25 +37,26 @@ fn supplies(held: NoticeCopy, wanted: Field?) -> Bool {
   if wanted is some(field) { held.fields.has(field) } else { true }
 }
 
-fn Survey.gaps_in(self, coverage: Coverage, wanted: Field?) -> List<Gap> {
-  var gaps = List<Gap>(), explored = Set<Text>()
-  for start in coverage.recipients() {
-    if explored.has(start) or not is_lacking(coverage, start, wanted) { continue }
-    (region, obstacles) = @explore(coverage, start, wanted)
-    explored.add_all(region)
-    relays = region.keys().filter(relay => is_lacking(coverage, relay, wanted))
+fn gaps_in(mesh: Mesh, coverage: Coverage, wanted: Field?) -> List<Gap> {
+  var gaps = List<Gap>(), explored = BitSet()
+  for start in 0..mesh.relay_count() {
+    if explored.has(start) or not is_lacking(coverage, mesh.name_of(start), wanted) { continue }
+    (region, obstacles) = explore(mesh, coverage, start, wanted)
+    for relay in region { explored.add(relay) }
+    relays = mesh.names_of(region.keys()).filter(relay => is_lacking(coverage, relay, wanted))
     gaps.push(Gap { field: wanted?.name, relays: relays.sorted(), obstacles: obstacles.keys() })
   }
 
   // A field that's only for the author's neighbors has no longer routes.
   if gaps.is_empty() or (wanted is some(field) and coverage.is_for_neighbors(field)) { return gaps }
-  var routes = Routes(self, coverage, wanted)
+  var routes = Routes(mesh, coverage, wanted)
   for edit gap in gaps { routes.complete(edit gap) }
   gaps
 }
 
 // A relay that got nothing is in the whole notice's gap, and not in each field's too.
 fn is_lacking(coverage: Coverage, relay: Str, wanted: Field?) -> Bool {
+  if relay == coverage.author { return false }
   got_nothing = coverage.copies(relay).is_empty()
   field = wanted else return got_nothing
   not got_nothing and coverage.is_meant_for(relay, field) and not coverage.has_intact(relay, field)
@@ -87,25 +64,25 @@ fn is_lacking(coverage: Coverage, relay: Str, wanted: Field?) -> Bool {
 
 // Spreads out from a relay as far as those that have what's wanted. Returns the relays on the way,
 // and the obstacles at the edge.
-fn Survey.explore(
-  self,
+fn explore(
+  mesh: Mesh,
   coverage: Coverage,
-  start: Str,
+  start: RelayId,
   wanted: Field?,
-) -> (Set<Text>, Set<Obstacle>) {
+) -> (Set<RelayId>, Set<Obstacle>) {
   is_for_neighbors = wanted is some(field) and coverage.is_for_neighbors(field)
-  var region = Set<Text>(), obstacles = Set<Obstacle>(), visited: Size = 0
-  region.add(start)
+  var region = Set.of([start]), obstacles = Set<Obstacle>(), visited: Size = 0
   while visited < region.size {
-    relay = copy region.key_at(visited)
+    relay = region.key_at(visited)
     visited += 1
-    for neighbor in @neighbors[relay] {
+    for exit in mesh.exits[relay] {
+      neighbor = mesh.name_of(exit.to)
       if is_for_neighbors and neighbor != coverage.author { continue }
       copies = coverage.copies(neighbor).filter(held => supplies(held, wanted))
       if copies.is_empty() {
-        region.add(neighbor)
+        region.add(exit.to)
       } else {
-        obstacles.extend(@obstacles_between(coverage, neighbor, relay, copies, wanted))
+        obstacles.extend(obstacles_at(mesh, coverage, relay, exit, copies, wanted))
       }
     }
   }
@@ -113,24 +90,23 @@ fn Survey.explore(
   (region, obstacles)
 }
 
-// Why none of these copies has brought what's wanted over a link.
-fn Survey.obstacles_between(
-  self,
+// Why none of a neighbor's copies has brought what's wanted to this relay.
+fn obstacles_at(
+  mesh: Mesh,
   coverage: Coverage,
-  from: Str,
-  to: Str,
+  relay: RelayId,
+  exit: Exit,
   copies: [NoticeCopy],
   wanted: Field?,
 ) -> List<Obstacle> {
-  versions = coverage.outcome.versions
+  (from, to) = (mesh.name_of(exit.to), mesh.name_of(relay))
   hop = Hop {
-    sender: @by_version[versions[from]],
+    sender: mesh.abilities[mesh.versions[exit.to]],
     is_author: from == coverage.author,
-    receiver: @by_version[versions[to]].understood,
+    receiver: mesh.understood(mesh.versions[relay]),
   }
 
-  link = ends(from, to)
-  is_cut = coverage.outcome.cut_links.has(link)
+  (link, is_cut) = (ends(from, to), exit.is_cut)
   if copies.any(held => hop.adapt(held) is some(sent) and supplies(sent, wanted)) {
     return if is_cut { [:cut(link)] } else { [:under_way(link)] }
   }

@@ -2,16 +2,17 @@ import random
 import ./coverage { sent_notices }
 import ./endings { Ending }
 import ./model { can_act, is_within }
+import ./network { Outcome }
 import ./route_model { is_alone_on_a_route }
 import ./runner { run_quietly }
 import ./samples { detour }
-import ./scenario { Tick, parse }
+import ./scenario { Scenario, Tick, parse }
 import ./worlds { World, WorldNotice, changing_world, number_of, steady_world }
 
 fn gaps_of(scenario: Scenario, outcome: Outcome, notice: Str) -> List<Gap> {
   coverage = sent_notices(scenario, outcome).first_where(each => each.written.notice == notice)
     else panic("no such notice")
-  Survey(scenario, outcome).gaps(coverage)
+  find_gaps(Mesh(scenario, outcome), coverage)
 }
 
 const committee = """

@@ -1,72 +1,75 @@
-// The network as a run leaves it. Its relays and versions are numbered, since the search for a plan
-// goes over it thousands of times.
+// The network as a run leaves it. Its relays and versions are numbered, since the searches for
+// obstacles and for a plan go over it many times.
 import ./forwarding { Abilities }
 import ./network { Outcome }
+import ./numbering { number_in }
 import ./scenario { Scenario }
 import ./standard { Version }
 
 // A relay's place among the `relay` lines.
 pub type RelayId = Size
 
-// A version's place in a mesh's `abilities`. Versions that can do just the same share one.
+// A version's place in a mesh's `abilities`.
 pub type VersionId = Size
 
+// A link, as it's seen from one end.
+pub data Exit { to: RelayId, is_cut: Bool }
+
 pub type Mesh {
-  pub readonly names: Set<Text>,
-  pub readonly versions: List<VersionId>,       // by relay
-  pub readonly neighbors: List<List<RelayId>>,  // by relay, over the links that aren't cut
-  pub readonly abilities: List<Abilities>,
-  pub readonly target: VersionId,          // the version to upgrade to
-  pub readonly candidates: List<RelayId>,  // the relays below it
+  names: Set<Text>,
+  pub readonly versions: List<VersionId>,   // by relay
+  pub readonly exits: List<List<Exit>>,     // by relay, in the order of the `link` lines
+  pub readonly abilities: List<Abilities>,  // by version
 }
 
-pub fn Mesh.new(scenario: Scenario, outcome: Outcome, target: Version) -> Mesh {
-  names = Set.of(outcome.versions.keys())
-  versions = outcome.versions.values()
-  var abilities = List<Abilities>(), ids = Map<Version, VersionId>()
-  for version in Set.of(versions + [target]) {
-    own = scenario.standard.abilities(version)
-    ids[version] = abilities.find(own) else abilities.size
-    abilities.push_unique(own)
+pub fn Mesh.new(scenario: Scenario, outcome: Outcome) -> Mesh {
+  var in_use = Set<Version>()
+  versions = outcome.versions.map((_, version) => number_in(edit in_use, version))
+  var mesh = Mesh {
+    names: Set.of(outcome.versions.keys()),
+    versions,
+    exits: List.filled(outcome.versions.size, List<Exit>()),
+    abilities: in_use.map(version => scenario.standard.abilities(version)),
   }
 
-  var neighbors = List.filled(names.size, List<RelayId>())
   for link, _ in scenario.links {
-    if outcome.cut_links.has(link) { continue }
-    (a, b) = (place_in(names, link.0), place_in(names, link.1))
-    neighbors[a].push(b)
-    neighbors[b].push(a)
+    (a, b) = (mesh.id_of(link.0), mesh.id_of(link.1))
+    is_cut = outcome.cut_links.has(link)
+    mesh.exits[a].push(Exit { to: b, is_cut })
+    mesh.exits[b].push(Exit { to: a, is_cut })
   }
 
-  Mesh {
-    names,
-    versions: versions.map(version => ids[version]),
-    neighbors,
-    abilities,
-    target: ids[target],
-    candidates: List
-      .filled_by(names.size, relay => RelayId(relay))
-      .filter(relay => versions[relay] < target),
-  }
+  mesh
 }
 
-pub fn Mesh.id_of(self, name: Text) -> RelayId { place_in(@names, name) }
+pub fn Mesh.relay_count(self) -> Size { @names.size }
 
-pub fn Mesh.names_of(self, relays: [RelayId]) -> List<Text> {
-  relays.map(relay => @names.key_at(relay))
+pub fn Mesh.id_of(self, name: Str) -> RelayId {
+  @names.position(name) else panic("a scenario only names its own relays")
 }
+
+pub fn Mesh.name_of(self, relay: RelayId) -> Str { @names.key_at(relay) }
+
+pub fn Mesh.names_of(self, relays: [RelayId]) -> List<Text> { relays.map(relay => @name_of(relay)) }
 
 pub fn Mesh.understood(self, version: VersionId) -> read Set<Text> {
   @abilities[version].understood
 }
 
-// Each relay's version, once these have been upgraded.
-pub fn Mesh.versions_with(self, upgrades: [RelayId]) -> List<VersionId> {
-  var versions = copy @versions
-  for relay in upgrades { versions[relay] = @target }
-  versions
+// Returns a version with these abilities, which is only a new one if none has them yet.
+pub fn Mesh.add_version(edit self, take abilities: Abilities) -> VersionId {
+  if @abilities.find(abilities) is some(version) { return version }
+  @abilities.push(abilities)
+  @abilities.size - 1
 }
 
-pub fn place_in<K: Key>(keys: Set<K>, key: K) -> Size {
-  keys.position(key) else panic("the key has been added")
+// Makes one version of those that can do just the same.
+pub fn Mesh.merge_like_versions(edit self) {
+  var merged = List<VersionId>()
+  for abilities in replace(edit @abilities, []) { merged.push(@add_version(abilities)) }
+  for edit version in @versions { version = merged[version] }
+}
+
+pub fn Mesh.drop_cut_links(edit self) {
+  for edit exits in @exits { exits.retain(exit => not exit.is_cut) }
 }

@@ -1,8 +1,9 @@
 // Which relays to put on a version, so that those already on it get the most, and nobody is harmed.
 import ./coverage { sent_notices }
 import ./flood { Flood }
-import ./mesh { Mesh, RelayId }
+import ./mesh { RelayId }
 import ./network { Outcome }
+import ./rollout { Rollout }
 import ./scenario { Scenario }
 import ./search { choose, max_candidates_for_best }
 import ./standard { Version }
@@ -23,25 +24,25 @@ pub data Plan {
 pub type Prospect = left_out | judged(List<Shortfall>)
 
 pub fn make_plan(scenario: Scenario, outcome: Outcome, target: Version) -> Plan {
-  mesh = Mesh(scenario, outcome, target)
+  rollout = Rollout(scenario, outcome, target)
   var trials = List<Trial>(), notices = Map<Text, Prospect>()
   for coverage in sent_notices(scenario, outcome) {
     notices[coverage.written.notice] = :left_out
-    if trial_of(mesh, coverage) is some(trial) { trials.push(trial) }
+    if trial_of(rollout, coverage) is some(trial) { trials.push(trial) }
   }
 
   var floods = trials.map(trial => trial.flood)
   chosen = choose(
-    mesh.candidates,
-    upgrades => wants_met(mesh, edit trials, upgrades),
-    (before, after) => near_change(mesh, edit floods, before, after),
+    rollout.candidates,
+    upgrades => wants_met(rollout, edit trials, upgrades),
+    (before, after) => near_change(rollout, edit floods, before, after),
   )
-  harmful = mesh.candidates.filter(relay => {
+  harmful = rollout.candidates.filter(relay => {
     not chosen.upgrades.has(relay)
-      and wants_met(mesh, edit trials, copy chosen.upgrades + [relay]) is none
+      and wants_met(rollout, edit trials, copy chosen.upgrades + [relay]) is none
   })
 
-  versions = mesh.versions_with(chosen.upgrades)
+  versions = rollout.versions_with(chosen.upgrades)
   for edit trial in trials {
     shortfalls = trial.shortfalls(versions)
     notices[trial.written.notice] = :judged(shortfalls)
@@ -49,19 +50,19 @@ pub fn make_plan(scenario: Scenario, outcome: Outcome, target: Version) -> Plan 
 
   Plan {
     target,
-    upgrades: mesh.names_of(chosen.upgrades),
-    is_best: mesh.candidates.size <= max_candidates_for_best,
+    upgrades: rollout.mesh.names_of(chosen.upgrades),
+    is_best: rollout.candidates.size <= max_candidates_for_best,
     want_count: trials.sum(trial => trial.want_count()),
-    met_now: wants_met(mesh, edit trials, []) else panic("it's harmless to upgrade nobody"),
+    met_now: wants_met(rollout, edit trials, []) else panic("it's harmless to upgrade nobody"),
     met: chosen.met,
-    harmful_to_add: mesh.names_of(harmful),
+    harmful_to_add: rollout.mesh.names_of(harmful),
     notices,
   }
 }
 
 // How many wants are met over all the notices, or none if the upgrades do harm for any of them.
-fn wants_met(mesh: Mesh, edit trials: List<Trial>, upgrades: [RelayId]) -> Size? {
-  versions = mesh.versions_with(upgrades)
+fn wants_met(rollout: Rollout, edit trials: List<Trial>, upgrades: [RelayId]) -> Size? {
+  versions = rollout.versions_with(upgrades)
   var met: Size = 0
   for edit trial in trials { met += try trial.wants_met(versions) }
   met
@@ -69,13 +70,14 @@ fn wants_met(mesh: Mesh, edit trials: List<Trial>, upgrades: [RelayId]) -> Size?
 
 // The relays whose version or copies differ between two plans, and their neighbors.
 fn near_change(
-  mesh: Mesh,
+  rollout: Rollout,
   edit floods: List<Flood>,
   before: [RelayId],
   after: [RelayId],
 ) -> Set<RelayId> {
-  (old_versions, new_versions) = (mesh.versions_with(before), mesh.versions_with(after))
-  var changed = Set.of(mesh.candidates.filter(relay => old_versions[relay] != new_versions[relay]))
+  (old_versions, new_versions) = (rollout.versions_with(before), rollout.versions_with(after))
+  var changed =
+    Set.of(rollout.candidates.filter(relay => old_versions[relay] != new_versions[relay]))
   for edit flood in floods {
     had = flood.spread(old_versions)
     for relay, shelf in flood.spread(new_versions) {
@@ -83,5 +85,5 @@ fn near_change(
     }
   }
 
-  Set.of(changed.keys().flat_map(relay => mesh.neighbors[relay] + [relay]))
+  Set.of(changed.keys().flat_map(relay => rollout.mesh.exits[relay].map(exit => exit.to) + [relay]))
 }

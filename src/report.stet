@@ -1,8 +1,9 @@
 // The text that the command prints.
 import unicode
 import ./coverage { Coverage, sent_notices }
-import ./gaps { Blame, Gap, Obstacle, Survey }
+import ./gaps { Blame, Gap, Obstacle, find_gaps }
 import ./lines { value_text }
+import ./mesh { Mesh }
 import ./network { Outcome }
 import ./notices { Field }
 import ./plan { Plan }
@@ -10,7 +11,7 @@ import ./scenario { Scenario }
 import ./trial { Shortfall }
 
 pub fn report(scenario: Scenario, outcome: Outcome) -> Text {
-  survey = Survey(scenario, outcome)
+  mesh = Mesh(scenario, outcome)
   var text = "", blockers = Map<Text, Blocker>()
   for coverage in sent_notices(scenario, outcome) {
     written = coverage.written
@@ -21,7 +22,7 @@ pub fn report(scenario: Scenario, outcome: Outcome) -> Text {
     for field in written.fields { text.add("  {field_text(field)} ({field.kind.word})\n") }
     text.add("\n{recipient_table(coverage)}\n")
 
-    gaps = survey.gaps(coverage)
+    gaps = find_gaps(mesh, coverage)
     for gap in gaps {
       text.add(gap_text(gap, outcome))
       note_blockers(edit blockers, written.notice, gap)

@@ -427,7 +427,7 @@ fn model_report(world: World, scenario: Scenario, outcome: Outcome) -> Text {
 
     text.add(model_table(world, notice, outcome))
     coverage = Coverage { scenario, outcome, author, written: first.contents, sent_at: first.at }
-    for gap in Survey(scenario, outcome).gaps(coverage) {
+    for gap in find_gaps(Mesh(scenario, outcome), coverage) {
       lacked = gap.field.map(name => "{name} as written") else "the notice"
       text.add("Without {lacked}: {gap.relays.join(", ")}\n")
       if gap.obstacles.is_empty() { text.add("no links lead there from the author\n") }

@@ -2,7 +2,8 @@
 import random { Rng }
 import ./coverage { sent_notices }
 import ./endings { Ending, Position }
-import ./gaps { Gap, Obstacle, Survey }
+import ./gaps { Gap, Obstacle, find_gaps }
+import ./mesh { Mesh }
 import ./model { is_within }
 import ./runner { run_quietly }
 import ./scenario { Tick, ends, parse }
@@ -201,7 +202,7 @@ fn check_some_world(edit rng: Rng) -> Set<Text> {
   var hidden = Set<Text>()
   for coverage in sent_notices(scenario, outcome) {
     notice = world.notices[number_of(coverage.written.notice)]
-    for gap in Survey(scenario, outcome).gaps(coverage) {
+    for gap in find_gaps(Mesh(scenario, outcome), coverage) {
       hidden.add_all(Ending(world, notice, outcome, gap.field).check_routes(gap))
     }
   }

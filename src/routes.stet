@@ -5,23 +5,6 @@
 // with no more help. The routes that end in a gap are traced back to the obstacles they began at.
 part of gaps
 
-// The links at the end of a run, with the relays numbered, since a search goes over them often.
-data Chart { names: Set<Text>, versions: List<Version>, exits: List<List<Exit>> }
-data Exit { to: RelayId, is_cut: Bool }
-
-fn Chart.new(scenario: Scenario, outcome: Outcome) -> Chart {
-  names = Set.of(outcome.versions.keys())
-  var exits = List.filled(names.size, List<Exit>())
-  for link, _ in scenario.links {
-    (a, b) = (place_in(names, link.0), place_in(names, link.1))
-    is_cut = outcome.cut_links.has(link)
-    exits[a].push(Exit { to: b, is_cut })
-    exits[b].push(Exit { to: a, is_cut })
-  }
-
-  Chart { names, versions: outcome.versions.values(), exits }
-}
-
 // These are places in the `forms`, `stages` and `starts` of a Routes.
 type FormId = Size
 type StageId = Size
@@ -58,15 +41,15 @@ fn has_more_hops(a: Arrival, b: Arrival) -> Bool { a.hops_left > b.hops_left }
 // All that decides what an imagined copy becomes on a link.
 data Crossing {
   form: FormId,
-  sender: Version,
+  sender: VersionId,
   is_excused: Bool,
   is_author: Bool,
-  receiver: Version,
+  receiver: VersionId,
 }
 
 // The routes with one obstacle, for one thing that's wanted of one notice.
 type Routes {
-  survey: read Survey,
+  mesh: read Mesh,
   author: RelayId,
   wanted: Field?,
   forms: Set<NoticeCopy> = Set(),  // with just the essential fields and the wanted one
@@ -80,12 +63,11 @@ type Routes {
   reaches: Map<StartId, BitSet> = Map(),  // those that have been worked out
 }
 
-fn Routes.new(survey: Survey, coverage: Coverage, wanted: Field?) -> Routes {
-  names = survey.chart.names
-  var routes = Routes { survey, author: place_in(names, copy coverage.author), wanted }
-  for name in names {
+fn Routes.new(mesh: Mesh, coverage: Coverage, wanted: Field?) -> Routes {
+  var routes = Routes { mesh, author: mesh.id_of(coverage.author), wanted }
+  for relay in 0..mesh.relay_count() {
     var held = List<(FormId, Size)>()
-    for delivery in coverage.outcome.delivered(name, coverage.written.notice) {
+    for delivery in coverage.outcome.delivered(mesh.name_of(relay), coverage.written.notice) {
       form = routes.form_of(delivery.contents) else continue
 
       // No route is long enough to tell the highest limit from none.
@@ -96,7 +78,7 @@ fn Routes.new(survey: Survey, coverage: Coverage, wanted: Field?) -> Routes {
     routes.stages_at.push([])
   }
 
-  for relay in 0..names.size {
+  for relay in 0..mesh.relay_count() {
     for (form, hops_left) in copy routes.held[relay] {
       if hops_left > 0 { routes.pass_obstacles(Stage { relay, form }, hops_left) }
     }
@@ -110,13 +92,11 @@ fn Routes.new(survey: Survey, coverage: Coverage, wanted: Field?) -> Routes {
 fn Routes.form_of(edit self, contents: NoticeCopy) -> FormId? {
   if not supplies(contents, @wanted) { return none }
   fields = contents.fields.filter(field => field.kind == :essential or field == @wanted)
-  form = NoticeCopy { notice: contents.notice, fields }
-  @forms.add(form)
-  place_in(@forms, form)
+  number_in(edit @forms, NoticeCopy { notice: contents.notice, fields })
 }
 
 fn Routes.abilities(self, relay: RelayId) -> read Abilities {
-  @survey.by_version[@survey.chart.versions[relay]]
+  @mesh.abilities[@mesh.versions[relay]]
 }
 
 // Begins a route just past each obstacle that a real copy is facing.
@@ -130,10 +110,10 @@ fn Routes.pass_obstacles(edit self, real: Stage, hops_left: Size) {
     return @begin(holder, Stage { ..real, is_excused: true }, hops_left, own_faults)
   }
 
-  for exit in @survey.chart.exits[holder] {
+  for exit in @mesh.exits[holder] {
     if @cross(real, exit.to) is some(next) {
       if @is_held(next, hops_left - 1) { continue }
-      link = ends(@survey.chart.names.key_at(holder), @survey.chart.names.key_at(exit.to))
+      link = ends(@mesh.name_of(holder), @mesh.name_of(exit.to))
       obstacle: Obstacle = if exit.is_cut { :cut(link) } else { :under_way(link) }
       @begin(holder, next, hops_left - 1, [obstacle])
     } else if not exit.is_cut {
@@ -150,9 +130,8 @@ fn Routes.hop(self, from: RelayId, to: RelayId) -> Hop {
 }
 
 fn Routes.faults(self, real: Stage, to: RelayId) -> List<Obstacle> {
-  names = @survey.chart.names
   (hop, form) = (@hop(real.relay, to), @forms.key_at(real.form))
-  blames(hop, names.key_at(real.relay), names.key_at(to), form, @wanted)
+  blames(hop, @mesh.name_of(real.relay), @mesh.name_of(to), form, @wanted)
     .map(blame => Obstacle.old_relay(blame))
 }
 
@@ -171,7 +150,7 @@ fn Routes.enter_excused(edit self, real: Stage, to: RelayId, faults: [Obstacle])
 
 // Takes a copy to a neighbor, even over a cut link. Returns none if an old relay is in the way.
 fn Routes.cross(edit self, from: Stage, to: RelayId) -> Stage? {
-  versions = @survey.chart.versions
+  versions = @mesh.versions
   crossing = Crossing {
     form: from.form,
     sender: versions[from.relay],
@@ -207,12 +186,12 @@ fn Routes.begin(edit self, holder: RelayId, past: Stage, hops_left: Size, obstac
 }
 
 fn Routes.arrive(edit self, stage: Stage, from: RelayId, hops_left: Size) -> StageId {
-  if @stages.add(stage) {
-    @stages_at[stage.relay].push(@ways.size)
+  id = number_in(edit @stages, stage)
+  if id == @ways.size {
+    @stages_at[stage.relay].push(id)
     @ways.push(Ways {})
   }
 
-  id = place_in(@stages, stage)
   @ways[id].hops_left = max(@ways[id].hops_left, hops_left)
   if hops_left > 0 {
     @arrivals.push(Arrival { stage: id, from, hops_left }, has_more_hops)
@@ -227,11 +206,11 @@ fn Routes.send_on(edit self, arrival: Arrival) {
   exits = match @ways[arrival.stage].progress {
     :unsent => {
       @ways[arrival.stage].progress = :sent_except_to(arrival.from)
-      @survey.chart.exits[stage.relay].filter(exit => exit.to != arrival.from)
+      @mesh.exits[stage.relay].filter(exit => exit.to != arrival.from)
     }
     :sent_except_to(first) if first != arrival.from => {
       @ways[arrival.stage].progress = :sent
-      @survey.chart.exits[stage.relay].filter(exit => exit.to == first)
+      @mesh.exits[stage.relay].filter(exit => exit.to == first)
     }
     :sent_except_to(_) | :sent => return
   }
@@ -336,7 +315,7 @@ fn Routes.obstacles_for(edit self, recipients: [RelayId]) -> Set<Obstacle> {
 
 // Adds the obstacles that a gap doesn't have yet.
 fn Routes.complete(edit self, edit gap: Gap) {
-  found = @obstacles_for(gap.relays.map(name => place_in(@survey.chart.names, name)))
+  found = @obstacles_for(gap.relays.map(name => @mesh.id_of(name)))
   at_edge = Set.of(gap.obstacles)
 
   // A relay that doesn't pass on what it has needn't also be named for a copy that can't reach it.

@@ -4,6 +4,7 @@ import ./flood { CopyId, Flood }
 import ./holding { Holding, Want, is_harmed }
 import ./mesh { Mesh, RelayId, VersionId }
 import ./notices { NoticeCopy }
+import ./rollout { Rollout }
 
 type Recipient {
   relay: RelayId,
@@ -28,21 +29,22 @@ pub type Trial {
 }
 
 // Returns none if the notice is left out, since its author no longer understands it.
-pub fn trial_of(mesh: Mesh, coverage: Coverage) -> Trial? {
+pub fn trial_of(rollout: Rollout, coverage: Coverage) -> Trial? {
+  mesh = rollout.mesh
   author = mesh.id_of(coverage.author)
   written = coverage.written
   if not can_write(mesh.understood(mesh.versions[author]), written) { return none }
 
-  var flood = Flood(mesh, author, written), recipients = List<Recipient>()
+  var flood = Flood(rollout, author, written), recipients = List<Recipient>()
   for relay, shelf in flood.spread(mesh.versions) {
     if relay == author { continue }
     understood = mesh.understood(mesh.versions[relay])
     recipients.push(Recipient {
       relay,
-      wants: if mesh.candidates.has(relay) {
+      wants: if rollout.candidates.has(relay) {
         []
       } else {
-        wants_of(coverage, mesh.names.key_at(relay), understood)
+        wants_of(coverage, mesh.name_of(relay), understood)
       },
       before: Holding { copies: flood.copies_of(shelf), understood },
     })
@@ -112,7 +114,7 @@ pub fn Trial.shortfalls(edit self, versions: [VersionId]) -> List<Shortfall> {
       [:notice]
     }
 
-    for want in unmet { lacking[want].push(@mesh.names.key_at(relay)) }
+    for want in unmet { lacking[want].push(@mesh.name_of(relay)) }
   }
 
   lacking

@@ -18,9 +18,9 @@ data Findings { wants: Size, met: Size?, shortfalls: List<Shortfall> = [] }
 fn findings(lines: Str, upgrades: Str) -> Findings? {
   scenario = parse("{committee}\n{lines}")
   outcome = run_quietly(scenario)
-  mesh = Mesh(scenario, outcome, 3)
-  var trial = try trial_of(mesh, sent_notices(scenario, outcome)[0])
-  versions = mesh.versions_with(upgrades.words().map(name => mesh.id_of(name)))
+  rollout = Rollout(scenario, outcome, 3)
+  var trial = try trial_of(rollout, sent_notices(scenario, outcome)[0])
+  versions = rollout.versions_with(upgrades.words().map(name => rollout.mesh.id_of(name)))
   wants = trial.want_count()
   met = trial.wants_met(versions) else return Findings { wants, met: none }
   Findings { wants, met, shortfalls: trial.shortfalls(versions) }
