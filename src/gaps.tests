@@ -3,10 +3,11 @@ import ./coverage { sent_notices }
 import ./endings { Ending }
 import ./model { can_act, is_within }
 import ./network { Outcome }
+import ./obstacles { Blame }
 import ./route_model { is_alone_on_a_route }
 import ./runner { run_quietly }
 import ./samples { detour }
-import ./scenario { Scenario, Tick, parse }
+import ./scenario { Scenario, Tick, ends, parse }
 import ./worlds { World, WorldNotice, changing_world, number_of, steady_world }
 
 fn gaps_of(scenario: Scenario, outcome: Outcome, notice: Str) -> List<Gap> {

@@ -1,11 +1,12 @@
 // The text that the command prints.
 import unicode
 import ./coverage { Coverage, sent_notices }
-import ./gaps { Blame, Gap, Obstacle, find_gaps }
+import ./gaps { Gap, find_gaps }
 import ./lines { value_text }
 import ./mesh { Mesh }
 import ./network { Outcome }
 import ./notices { Field }
+import ./obstacles { Blame, Obstacle }
 import ./plan { Plan }
 import ./scenario { Scenario }
 import ./trial { Shortfall }

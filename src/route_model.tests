@@ -2,9 +2,10 @@
 import random { Rng }
 import ./coverage { sent_notices }
 import ./endings { Ending, Position }
-import ./gaps { Gap, Obstacle, find_gaps }
+import ./gaps { Gap, find_gaps }
 import ./mesh { Mesh }
 import ./model { is_within }
+import ./obstacles { Obstacle }
 import ./runner { run_quietly }
 import ./scenario { Tick, ends, parse }
 import ./worlds { changing_world, number_of }

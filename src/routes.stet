@@ -49,9 +49,7 @@ data Crossing {
 
 // The routes with one obstacle, for one thing that's wanted of one notice.
 type Routes {
-  mesh: read Mesh,
-  author: RelayId,
-  wanted: Field?,
+  inquiry: read Inquiry,
   forms: Set<NoticeCopy> = Set(),  // with just the essential fields and the wanted one
   crossings: Map<Crossing, FormId?> = Map(),
   held: List<List<(FormId, Size)>> = [],  // by relay, its real copies and their hops left
@@ -63,8 +61,9 @@ type Routes {
   reaches: Map<StartId, BitSet> = Map(),  // those that have been worked out
 }
 
-fn Routes.new(mesh: Mesh, coverage: Coverage, wanted: Field?) -> Routes {
-  var routes = Routes { mesh, author: mesh.id_of(coverage.author), wanted }
+fn Routes.new(inquiry: Inquiry, coverage: Coverage) -> Routes {
+  mesh = inquiry.mesh
+  var routes = Routes { inquiry }
   for relay in 0..mesh.relay_count() {
     var held = List<(FormId, Size)>()
     for delivery in coverage.outcome.delivered(mesh.name_of(relay), coverage.written.notice) {
@@ -90,13 +89,9 @@ fn Routes.new(mesh: Mesh, coverage: Coverage, wanted: Field?) -> Routes {
 
 // No other field decides where a copy can go. Returns none if it doesn't have what's wanted.
 fn Routes.form_of(edit self, contents: NoticeCopy) -> FormId? {
-  if not supplies(contents, @wanted) { return none }
-  fields = contents.fields.filter(field => field.kind == :essential or field == @wanted)
+  if not @inquiry.is_wanted(contents) { return none }
+  fields = contents.fields.filter(field => field.kind == :essential or field == @inquiry.wanted)
   number_in(edit @forms, NoticeCopy { notice: contents.notice, fields })
-}
-
-fn Routes.abilities(self, relay: RelayId) -> read Abilities {
-  @mesh.abilities[@mesh.versions[relay]]
 }
 
 // Begins a route just past each obstacle that a real copy is facing.
@@ -110,12 +105,10 @@ fn Routes.pass_obstacles(edit self, real: Stage, hops_left: Size) {
     return @begin(holder, Stage { ..real, is_excused: true }, hops_left, own_faults)
   }
 
-  for exit in @mesh.exits[holder] {
+  for exit in @inquiry.mesh.exits[holder] {
     if @cross(real, exit.to) is some(next) {
       if @is_held(next, hops_left - 1) { continue }
-      link = ends(@mesh.name_of(holder), @mesh.name_of(exit.to))
-      obstacle: Obstacle = if exit.is_cut { :cut(link) } else { :under_way(link) }
-      @begin(holder, next, hops_left - 1, [obstacle])
+      @begin(holder, next, hops_left - 1, [@inquiry.link_obstacle(holder, exit)])
     } else if not exit.is_cut {
       obstacles = @faults(real, exit.to)
       next = @enter_excused(real, exit.to, obstacles)
@@ -125,37 +118,32 @@ fn Routes.pass_obstacles(edit self, real: Stage, hops_left: Size) {
   }
 }
 
-fn Routes.hop(self, from: RelayId, to: RelayId) -> Hop {
-  Hop { sender: @abilities(from), is_author: from == @author, receiver: @abilities(to).understood }
-}
-
 fn Routes.faults(self, real: Stage, to: RelayId) -> List<Obstacle> {
-  (hop, form) = (@hop(real.relay, to), @forms.key_at(real.form))
-  blames(hop, @mesh.name_of(real.relay), @mesh.name_of(to), form, @wanted)
-    .map(blame => Obstacle.old_relay(blame))
+  @inquiry.old_relays(real.relay, to, @forms.key_at(real.form))
 }
 
 // What a relay would be sent, if it understood the fields that it's blamed for.
 fn Routes.enter_excused(edit self, real: Stage, to: RelayId, faults: [Obstacle]) -> Stage {
-  var understood = copy @abilities(to).understood
+  var understood = copy @inquiry.hop(real.relay, to).receiver
   for fault in faults {
     if fault is :old_relay(blame) { understood.add(blame.field) }
   }
 
-  sent = Hop { ..@hop(real.relay, to), receiver: understood }.adapt(@forms.key_at(real.form))
-    else panic("every field that stops a copy is blamed")
+  sent = Hop { ..@inquiry.hop(real.relay, to), receiver: understood }.adapt(
+    @forms.key_at(real.form)
+  ) else panic("every field that stops a copy is blamed")
   form = @form_of(sent) else panic("a wanted field that doesn't cross is blamed")
   Stage { relay: to, form, is_excused: true }
 }
 
 // Takes a copy to a neighbor, even over a cut link. Returns none if an old relay is in the way.
 fn Routes.cross(edit self, from: Stage, to: RelayId) -> Stage? {
-  versions = @mesh.versions
+  versions = @inquiry.mesh.versions
   crossing = Crossing {
     form: from.form,
     sender: versions[from.relay],
     is_excused: from.is_excused,
-    is_author: from.relay == @author,
+    is_author: from.relay == @inquiry.author,
     receiver: versions[to],
   }
 
@@ -166,11 +154,11 @@ fn Routes.cross(edit self, from: Stage, to: RelayId) -> Stage? {
 }
 
 fn Routes.adapt(self, from: Stage, to: RelayId) -> NoticeCopy? {
-  (hop, form) = (@hop(from.relay, to), @forms.key_at(from.form))
+  (hop, form) = (@inquiry.hop(from.relay, to), @forms.key_at(from.form))
   if not from.is_excused { return hop.adapt(form) }
   var sender = copy hop.sender
   sender.understood.extend(form.fields.map(field => field.name))
-  if @wanted is some(field) { sender.renewed.add(field.name) }
+  if @inquiry.wanted is some(field) { sender.renewed.add(field.name) }
   Hop { ..hop, sender }.adapt(form)
 }
 
@@ -206,17 +194,17 @@ fn Routes.send_on(edit self, arrival: Arrival) {
   exits = match @ways[arrival.stage].progress {
     :unsent => {
       @ways[arrival.stage].progress = :sent_except_to(arrival.from)
-      @mesh.exits[stage.relay].filter(exit => exit.to != arrival.from)
+      @inquiry.mesh.exits[stage.relay].filter(exit => exit.to != arrival.from)
     }
     :sent_except_to(first) if first != arrival.from => {
       @ways[arrival.stage].progress = :sent
-      @mesh.exits[stage.relay].filter(exit => exit.to == first)
+      @inquiry.mesh.exits[stage.relay].filter(exit => exit.to == first)
     }
     :sent_except_to(_) | :sent => return
   }
 
   for exit in exits {
-    if exit.is_cut or exit.to == @author { continue }
+    if exit.is_cut or exit.to == @inquiry.author { continue }
     next = @cross(stage, exit.to) else continue
     if @is_held(next, arrival.hops_left - 1) { continue }
     id = @arrive(next, stage.relay, arrival.hops_left - 1)
@@ -315,7 +303,7 @@ fn Routes.obstacles_for(edit self, recipients: [RelayId]) -> Set<Obstacle> {
 
 // Adds the obstacles that a gap doesn't have yet.
 fn Routes.complete(edit self, edit gap: Gap) {
-  found = @obstacles_for(gap.relays.map(name => @mesh.id_of(name)))
+  found = @obstacles_for(gap.relays.map(name => @inquiry.mesh.id_of(name)))
   at_edge = Set.of(gap.obstacles)
 
   // A relay that doesn't pass on what it has needn't also be named for a copy that can't reach it.
