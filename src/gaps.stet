@@ -3,11 +3,12 @@ part routes
 
 import bitset { BitSet }
 import ./coverage { Coverage }
-import ./forwarding { Hop, has_hops_left }
-import ./mesh { Exit, Mesh, RelayId, VersionId }
+import ./forwarding { has_hops_left }
+import ./mesh { Exit, Mesh, RelayId }
 import ./notices { Field, NoticeCopy, max_hop_limit }
 import ./numbering { number_in }
 import ./obstacles { Effect, Inquiry, Obstacle }
+import ./sketches { CopyAt, SketchId, Sketcher }
 
 // A connected group of relays that lack the same thing, with the obstacles at its edge, and then
 // those further back that are alone on a route to it. It has none only if there's no route.

@@ -5,14 +5,9 @@
 // with no more help. The routes that end in a gap are traced back to the obstacles they began at.
 part of gaps
 
-// These are places in the `forms`, `stages` and `starts` of a Routes.
-type FormId = Size
+// These are places in the `stages` and `starts` of a Routes.
 type StageId = Size
 type StartId = Size
-
-// An imagined copy at a relay. If that relay is the route's obstacle, it's excused, and passes the
-// copy on as if it understood it.
-data Stage { relay: RelayId, form: FormId, is_excused: Bool = false }
 
 // A copy that has just passed an obstacle, coming from the relay that really holds it. An old relay
 // is one obstacle, but is listed for each field that it's blamed for.
@@ -38,23 +33,13 @@ data Arrival { stage: StageId, from: RelayId, hops_left: Size }
 
 fn has_more_hops(a: Arrival, b: Arrival) -> Bool { a.hops_left > b.hops_left }
 
-// All that decides what an imagined copy becomes on a link.
-data Crossing {
-  form: FormId,
-  sender: VersionId,
-  is_excused: Bool,
-  is_author: Bool,
-  receiver: VersionId,
-}
-
 // The routes with one obstacle, for one thing that's wanted of one notice.
 type Routes {
   inquiry: read Inquiry,
-  forms: Set<NoticeCopy> = Set(),  // with just the essential fields and the wanted one
-  crossings: Map<Crossing, FormId?> = Map(),
-  held: List<List<(FormId, Size)>> = [],  // by relay, its real copies and their hops left
+  sketcher: Sketcher,
+  held: List<List<(SketchId, Size)>> = [],  // by relay, its real copies and their hops left
   starts: List<Start> = [],
-  stages: Set<Stage> = Set(),
+  stages: Set<CopyAt> = Set(),
   ways: List<Ways> = [],                // by stage
   stages_at: List<List<StageId>> = [],  // by relay
   arrivals: Heap<Arrival> = Heap(),
@@ -63,14 +48,14 @@ type Routes {
 
 fn Routes.new(inquiry: Inquiry, coverage: Coverage) -> Routes {
   mesh = inquiry.mesh
-  var routes = Routes { inquiry }
+  var routes = Routes { inquiry, sketcher: Sketcher(inquiry) }
   for relay in 0..mesh.relay_count() {
-    var held = List<(FormId, Size)>()
+    var held = List<(SketchId, Size)>()
     for delivery in coverage.outcome.delivered(mesh.name_of(relay), coverage.written.notice) {
-      form = routes.form_of(delivery.contents) else continue
+      sketch = routes.sketcher.sketch_of(delivery.contents) else continue
 
       // No route is long enough to tell the highest limit from none.
-      held.push_unique((form, delivery.contents.hops.map(hops => hops.left()) else max_hop_limit))
+      held.push_unique((sketch, delivery.contents.hops.map(hops => hops.left()) else max_hop_limit))
     }
 
     routes.held.push(held)
@@ -78,8 +63,8 @@ fn Routes.new(inquiry: Inquiry, coverage: Coverage) -> Routes {
   }
 
   for relay in 0..mesh.relay_count() {
-    for (form, hops_left) in copy routes.held[relay] {
-      if hops_left > 0 { routes.pass_obstacles(Stage { relay, form }, hops_left) }
+    for (sketch, hops_left) in copy routes.held[relay] {
+      if hops_left > 0 { routes.pass_obstacles(CopyAt { relay, sketch }, hops_left) }
     }
   }
 
@@ -87,93 +72,42 @@ fn Routes.new(inquiry: Inquiry, coverage: Coverage) -> Routes {
   routes
 }
 
-// No other field decides where a copy can go. Returns none if it doesn't have what's wanted.
-fn Routes.form_of(edit self, contents: NoticeCopy) -> FormId? {
-  if not @inquiry.is_wanted(contents) { return none }
-  fields = contents.fields.filter(field => field.kind == :essential or field == @inquiry.wanted)
-  number_in(edit @forms, NoticeCopy { notice: contents.notice, fields })
-}
-
 // Begins a route just past each obstacle that a real copy is facing.
-fn Routes.pass_obstacles(edit self, real: Stage, hops_left: Size) {
+fn Routes.pass_obstacles(edit self, real: CopyAt, hops_left: Size) {
   require hops_left > 0
 
   // If it couldn't send the copy even to itself, the fault is its own.
   holder = real.relay
-  own_faults = @faults(real, holder)
+  own_faults = @sketcher.faults(real, holder)
   if not own_faults.is_empty() {
-    return @begin(holder, Stage { ..real, is_excused: true }, hops_left, own_faults)
+    return @begin(holder, CopyAt { ..real, is_excused: true }, hops_left, own_faults)
   }
 
   for exit in @inquiry.mesh.exits[holder] {
-    if @cross(real, exit.to) is some(next) {
+    if @sketcher.cross(real, exit.to) is some(next) {
       if @is_held(next, hops_left - 1) { continue }
       @begin(holder, next, hops_left - 1, [@inquiry.link_obstacle(holder, exit)])
     } else if not exit.is_cut {
-      obstacles = @faults(real, exit.to)
-      next = @enter_excused(real, exit.to, obstacles)
+      obstacles = @sketcher.faults(real, exit.to)
+      next = @sketcher.enter_excused(real, exit.to, obstacles)
       if @is_held(next, hops_left - 1) { continue }
       @begin(holder, next, hops_left - 1, obstacles)
     }
   }
 }
 
-fn Routes.faults(self, real: Stage, to: RelayId) -> List<Obstacle> {
-  @inquiry.old_relays(real.relay, to, @forms.key_at(real.form))
-}
-
-// What a relay would be sent, if it understood the fields that it's blamed for.
-fn Routes.enter_excused(edit self, real: Stage, to: RelayId, faults: [Obstacle]) -> Stage {
-  var understood = copy @inquiry.hop(real.relay, to).receiver
-  for fault in faults {
-    if fault is :old_relay(blame) { understood.add(blame.field) }
-  }
-
-  sent = Hop { ..@inquiry.hop(real.relay, to), receiver: understood }.adapt(
-    @forms.key_at(real.form)
-  ) else panic("every field that stops a copy is blamed")
-  form = @form_of(sent) else panic("a wanted field that doesn't cross is blamed")
-  Stage { relay: to, form, is_excused: true }
-}
-
-// Takes a copy to a neighbor, even over a cut link. Returns none if an old relay is in the way.
-fn Routes.cross(edit self, from: Stage, to: RelayId) -> Stage? {
-  versions = @inquiry.mesh.versions
-  crossing = Crossing {
-    form: from.form,
-    sender: versions[from.relay],
-    is_excused: from.is_excused,
-    is_author: from.relay == @inquiry.author,
-    receiver: versions[to],
-  }
-
-  if @crossings.get(crossing) is some(known) { return Stage { relay: to, form: try known } }
-  form = if @adapt(from, to) is some(sent) { @form_of(sent) } else { none }
-  @crossings[crossing] = form
-  Stage { relay: to, form: try form }
-}
-
-fn Routes.adapt(self, from: Stage, to: RelayId) -> NoticeCopy? {
-  (hop, form) = (@inquiry.hop(from.relay, to), @forms.key_at(from.form))
-  if not from.is_excused { return hop.adapt(form) }
-  var sender = copy hop.sender
-  sender.understood.extend(form.fields.map(field => field.name))
-  if @inquiry.wanted is some(field) { sender.renewed.add(field.name) }
-  Hop { ..hop, sender }.adapt(form)
-}
-
 // Whether a real copy is already there, which goes wherever this one would.
-fn Routes.is_held(self, stage: Stage, hops_left: Size) -> Bool {
-  @held[stage.relay].any(((form, left)) => form == stage.form and left >= hops_left)
+fn Routes.is_held(self, stage: CopyAt, hops_left: Size) -> Bool {
+  @held[stage.relay].any(((sketch, left)) => sketch == stage.sketch and left >= hops_left)
 }
 
-fn Routes.begin(edit self, holder: RelayId, past: Stage, hops_left: Size, obstacles: [Obstacle]) {
+fn Routes.begin(edit self, holder: RelayId, past: CopyAt, hops_left: Size, obstacles: [Obstacle]) {
   stage = @arrive(past, holder, hops_left)
   @ways[stage].starts.push(@starts.size)
   @starts.push(Start { holder, stage, hops_left, obstacles })
 }
 
-fn Routes.arrive(edit self, stage: Stage, from: RelayId, hops_left: Size) -> StageId {
+fn Routes.arrive(edit self, stage: CopyAt, from: RelayId, hops_left: Size) -> StageId {
   id = number_in(edit @stages, stage)
   if id == @ways.size {
     @stages_at[stage.relay].push(id)
@@ -205,7 +139,7 @@ fn Routes.send_on(edit self, arrival: Arrival) {
 
   for exit in exits {
     if exit.is_cut or exit.to == @inquiry.author { continue }
-    next = @cross(stage, exit.to) else continue
+    next = @sketcher.cross(stage, exit.to) else continue
     if @is_held(next, arrival.hops_left - 1) { continue }
     id = @arrive(next, stage.relay, arrival.hops_left - 1)
     @ways[id].earlier.push(arrival.stage)
