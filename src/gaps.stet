@@ -1,14 +1,12 @@
 // Who went without a notice or one of its fields, and what stood in the way at the end of the run.
-part routes
-
 import bitset { BitSet }
 import ./coverage { Coverage }
 import ./forwarding { has_hops_left }
+import ./lookback { Lookback }
 import ./mesh { Exit, Mesh, RelayId }
-import ./notices { Field, NoticeCopy, max_hop_limit }
-import ./numbering { number_in }
+import ./notices { Field, NoticeCopy }
 import ./obstacles { Effect, Inquiry, Obstacle }
-import ./sketches { CopyAt, SketchId, Sketcher }
+import ./routes { Routes }
 
 // A connected group of relays that lack the same thing, with the obstacles at its edge, and then
 // those further back that are alone on a route to it. It has none only if there's no route.
@@ -42,8 +40,14 @@ fn gaps_in(inquiry: Inquiry, coverage: Coverage) -> List<Gap> {
 
   // A field that's only for the author's neighbors has no longer routes.
   if gaps.is_empty() or (wanted is some(field) and coverage.is_for_neighbors(field)) { return gaps }
-  var routes = Routes(inquiry, coverage)
-  for edit gap in gaps { routes.complete(edit gap) }
+
+  // The copies at a gap's edge may be of no use, since they're out of hops or will be blocked. So
+  // what's really in the way may be further back.
+  var lookback = Lookback(Routes(inquiry, coverage))
+  for edit gap in gaps {
+    gap.add_from_further_back(lookback.obstacles_for(gap.relays.map(name => mesh.id_of(name))))
+  }
+
   gaps
 }
 
@@ -109,4 +113,23 @@ fn is_stopped_by_limit(copies: [NoticeCopy]) -> Bool {
   copies.any(held => {
     held.is_at_limit() and not copies.any(other => not other.is_at_limit() and other.covers(held))
   })
+}
+
+// Adds those that the gap doesn't have yet. A relay that doesn't pass on what it has needn't also
+// be named for a copy that can't reach it.
+fn Gap.add_from_further_back(edit self, found: Set<Obstacle>) {
+  at_edge = Set.of(@obstacles)
+  keepers = Set.of((found.keys() + @obstacles).filter_map(obstacle => {
+    relay_blamed_for(obstacle, [:drops, :withholds])
+  }))
+
+  for obstacle in found {
+    receiver = relay_blamed_for(obstacle, [:blocks, :takes_translation])
+    if at_edge.has(obstacle) or (receiver is some(relay) and keepers.has(relay)) { continue }
+    @obstacles.push(obstacle)
+  }
+}
+
+fn relay_blamed_for(obstacle: Obstacle, effects: [Effect]) -> Text? {
+  if obstacle is :old_relay(blame) and effects.has(blame.effect) { blame.relay } else { none }
 }
