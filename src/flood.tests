@@ -26,9 +26,10 @@ test "a flood goes by the versions and the cut links that the run leaves, and re
 
   written = flood([essential("area", "marsh"), one_hop("battery", "80")])
   var afresh = Flood(rollout, 0, written)
-  expect afresh.spread(rollout.mesh.versions) == [[0], [], [], []]
-  expect afresh.spread(rollout.versions_with([1])) == [[0], [0], [0], []]
-  expect afresh.copies_of([0]) == [written]
+  expect afresh.spread(rollout.mesh.versions) == [[authors_copy], [], [], []]
+  expect afresh.spread(rollout.versions_with([1]))
+    == [[authors_copy], [authors_copy], [authors_copy], []]
+  expect afresh.copies_of([authors_copy]) == [written]
 }
 
 test "a stripped copy goes on where the fuller one has used up its hops" {
@@ -92,7 +93,7 @@ test "a limit that stops nothing gives a flood no more to work out" (seed: Int) 
         var afresh = Flood(rollout, notice.author, NoticeCopy { ..notice.first_copy(), hops })
         _ = afresh.spread(rollout.mesh.versions)
         _ = afresh.spread(rollout.versions_with(rollout.candidates))
-        (afresh.copies.size, afresh.adapted.size)
+        (afresh.catalog.copies.size, afresh.catalog.adapted.size)
       })
 
       expect work[0] == work[1]

@@ -1,6 +1,7 @@
 // What one notice's recipients would gain or lose, if it were sent afresh after some upgrades.
+import ./catalog { CopyId }
 import ./coverage { Coverage }
-import ./flood { CopyId, Flood }
+import ./flood { Flood }
 import ./holding { Holding, Want, is_harmed }
 import ./mesh { Mesh, RelayId, VersionId }
 import ./notices { NoticeCopy }
