@@ -5,7 +5,7 @@ import ./mesh { RelayId }
 import ./network { Outcome }
 import ./rollout { Rollout }
 import ./scenario { Scenario }
-import ./search { choose, max_candidates_for_best }
+import ./search { Choice, choose, max_candidates_for_best }
 import ./standard { Version }
 import ./trial { Shortfall, Trial, trial_of }
 
@@ -23,36 +23,39 @@ pub data Plan {
 // What would become of a notice under the plan.
 pub type Prospect = left_out | judged(List<Shortfall>)
 
+// By notice. One that's left out has no trial.
+type Trials = Map<Text, Trial>
+
 pub fn make_plan(scenario: Scenario, outcome: Outcome, target: Version) -> Plan {
   rollout = Rollout(scenario, outcome, target)
-  var trials = List<Trial>(), notices = Map<Text, Prospect>()
-  for coverage in sent_notices(scenario, outcome) {
-    notices[coverage.written.notice] = :left_out
-    if trial_of(rollout, coverage) is some(trial) { trials.push(trial) }
+  sent = sent_notices(scenario, outcome)
+  var trials: Trials = Map()
+  for coverage in sent {
+    if trial_of(rollout, coverage) is some(trial) { trials[coverage.written.notice] = trial }
   }
 
-  var floods = trials.map(trial => trial.flood)
-  chosen = choose(
-    rollout.candidates,
-    upgrades => wants_met(rollout, edit trials, upgrades),
-    (before, after) => near_change(rollout, edit floods, before, after),
-  )
+  chosen = choose_upgrades(rollout, edit trials)
   harmful = rollout.candidates.filter(relay => {
     not chosen.upgrades.has(relay)
       and wants_met(rollout, edit trials, copy chosen.upgrades + [relay]) is none
   })
 
   versions = rollout.versions_with(chosen.upgrades)
-  for edit trial in trials {
-    shortfalls = trial.shortfalls(versions)
-    notices[trial.written.notice] = :judged(shortfalls)
+  var notices = Map<Text, Prospect>()
+  for coverage in sent {
+    notice = coverage.written.notice
+    notices[notice] = if edit trials.get(notice) is some(trial) {
+      :judged(trial.shortfalls(versions))
+    } else {
+      :left_out
+    }
   }
 
   Plan {
     target,
     upgrades: rollout.mesh.names_of(chosen.upgrades),
     is_best: rollout.candidates.size <= max_candidates_for_best,
-    want_count: trials.sum(trial => trial.want_count()),
+    want_count: trials.map((_, trial) => trial.want_count()).sum(),
     met_now: wants_met(rollout, edit trials, []) else panic("it's harmless to upgrade nobody"),
     met: chosen.met,
     harmful_to_add: rollout.mesh.names_of(harmful),
@@ -60,11 +63,22 @@ pub fn make_plan(scenario: Scenario, outcome: Outcome, target: Version) -> Plan 
   }
 }
 
+fn choose_upgrades(rollout: Rollout, edit trials: Trials) -> Choice {
+  // Spreading a flood adds to its caches, and two closures can't both edit one value. So the second
+  // has floods of its own, which give the same answers as the trials' do.
+  var floods = trials.map((_, trial) => trial.flood)
+  choose(
+    rollout.candidates,
+    upgrades => wants_met(rollout, edit trials, upgrades),
+    (before, after) => near_change(rollout, edit floods, before, after),
+  )
+}
+
 // How many wants are met over all the notices, or none if the upgrades do harm for any of them.
-fn wants_met(rollout: Rollout, edit trials: List<Trial>, upgrades: [RelayId]) -> Size? {
+fn wants_met(rollout: Rollout, edit trials: Trials, upgrades: [RelayId]) -> Size? {
   versions = rollout.versions_with(upgrades)
   var met: Size = 0
-  for edit trial in trials { met += try trial.wants_met(versions) }
+  for _, edit trial in trials { met += try trial.wants_met(versions) }
   met
 }
 

@@ -24,7 +24,7 @@ fn Recipient.wants_met(self, written: NoticeCopy, after: Holding) -> Size? {
 pub type Trial {
   mesh: read Mesh,
   author: RelayId,
-  pub readonly written: read NoticeCopy,
+  written: read NoticeCopy,
   pub readonly flood: Flood,
   recipients: List<Recipient>,
 }
@@ -82,12 +82,15 @@ pub fn Trial.wants_met(edit self, versions: [VersionId]) -> Size? {
   for edit recipient in @recipients {
     (version, shelf) = (versions[recipient.relay], shelves[recipient.relay])
     key = (version, shelf.sorted())
-    if not recipient.judged.has(key) {
-      after = Holding { copies: @flood.copies_of(shelf), understood: @mesh.understood(version) }
-      recipient.judged[key] = recipient.wants_met(@written, after)
+    if recipient.judged.get(key) is some(known) {
+      met += try known
+      continue
     }
 
-    met += try recipient.judged[key]
+    after = Holding { copies: @flood.copies_of(shelf), understood: @mesh.understood(version) }
+    verdict = recipient.wants_met(@written, after)
+    recipient.judged[key] = verdict
+    met += try verdict
   }
 
   met
