@@ -2,20 +2,16 @@
 # Looks for what's in the way among 10,000 relays, which mustn't take much longer than the run.
 import random
 
+from networks import grid
 from timing import timed
 
 # A grid that's stopped early has thousands of relays waiting, for copies in two forms.
 SIDE = 100
 rng = random.Random(1)
-grid = ["field zone essential versions 1+", "field area essential versions 2+", "translate area to zone versions 2+"]
-for n in range(SIDE * SIDE):
-    grid.append(f"relay r{n} version {1 if n > 0 and rng.random() < 0.25 else 2}")
-    if n % SIDE:
-        grid.append(f"link r{n} r{n - 1} delay 1-3")
-    if n >= SIDE:
-        grid.append(f"link r{n} r{n - SIDE} delay 1-3")
+mixed = ["field zone essential versions 1+", "field area essential versions 2+", "translate area to zone versions 2+"]
+mixed += grid(SIDE, SIDE, lambda x, y: 1 if (x, y) != (0, 0) and rng.random() < 0.25 else 2, "delay 1-3")
 for hops in ["", "hops 255", "hops 120"]:
-    lines = grid + [f'at 10 send flood from r0 {hops} area="marsh"']
+    lines = mixed + [f'at 10 send flood from r0 {hops} area="marsh"']
     whole, _ = timed(lines)
     stopped, report = timed(lines, "--until", "80")
     assert "it has yet to cross" in report

@@ -3,13 +3,13 @@
 # to upgrade r0, so the search starts from no upgrades, and each one only helps after another.
 import random
 
+from networks import grid_links, grid_places, network
 from timing import timed
 
 
 def plan(versions, links, author, order, target):
     lines = ["field old essential versions 1", "field battery one-hop versions 2+ renewed"]
-    lines += [f"relay r{n} version {versions[n]}" for n in order]
-    lines += [f"link r{a} r{b}" for a, b in links]
+    lines += network(versions, links, order=order)
     lines += ['at 10 send legacy from r0 old="x"']
     lines += [f'at 10 send n{n} from r{author} battery="80"' for n in range(4)]
     seconds, printed = timed(lines, "--plan", str(target))
@@ -17,9 +17,8 @@ def plan(versions, links, author, order, target):
 
 
 # A grid of 2,500 on two versions, with the author's line near the end.
-versions = [1 + (n + n // 50) % 2 for n in range(2500)]
-links = [(n, n - 1) for n in range(2500) if n % 50] + [(n, n - 50) for n in range(50, 2500)]
-seconds, wants = plan(versions, links, 2498, range(2500), 2)
+versions = [1 + (x + y) % 2 for x, y in grid_places(50, 50)]
+seconds, wants = plan(versions, grid_links(50, 50), 2498, range(2500), 2)
 assert wants == "  Wants met: 4996 of 11242 now, 9992 with the plan", wants
 assert seconds < 30, seconds
 

@@ -3,7 +3,7 @@
 import pathlib
 import re
 
-from networks import grid, hub
+from networks import hub, six_generations
 from timing import timed
 
 readme = (pathlib.Path(__file__).parent.parent / "README.md").read_text()
@@ -15,6 +15,6 @@ def packets(lines):
 
 
 counts = [packets(hub(n) + [f'at 10 send n from r{n} f{n}="x"']) for n in [6, 8, 10, 11, 12]]
-counts += [packets(grid(hops, link)) for hops in ["", "hops 255"] for link in ["", "loss 30% delay 1-5"]]
+counts += [packets(six_generations(hops, link)) for hops in ["", "hops 255"] for link in ["", "loss 30% delay 1-5"]]
 missing = [count for count in counts if f" {count:,} " not in readme]
 assert not missing, missing
