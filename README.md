@@ -1,22 +1,14 @@
 # Relays of Mixed Ages
 
-A reference model for trying out an extension before relays of several generations have to coexist.
-You define fields, the versions that understand them, and a network. Simulated relays learn their
-neighbors' abilities, translate where a rule allows, and flood notices through losses and upgrades.
-The command reports what each recipient got, and which relays blocked the rest.
+This program lets a standards committee try out an extension before relays of several generations have
+to coexist. You write a scenario, which defines the fields of a message, the versions that understand
+them, and a network. Simulated relays then learn their neighbors' abilities, translate where a rule
+allows, and flood notices through losses and upgrades. The command reports what each recipient got and
+which relays blocked the rest, and it can plan which relays to upgrade.
 
-    stet build
-    tmp/main examples/valley.txt
-    tmp/main examples/valley.txt --seed 7 --until 15 --trace
-    tmp/main examples/valley.txt --plan 3
-
-`--seed` picks the losses and delays, `--until` stops after a tick, and `--trace` first prints every
-packet and decision. `--plan` ends by saying which relays to upgrade. With no file, it reads standard
-input. It exits with 0 after any report or plan, 1 for a mistake in the scenario, 2 for a wrong option
-or an unreadable file, and 3 if output was lost. A closed pipe, as with `| head`, ends it quietly with
-141.
-
-## A scenario
+## An example
+In examples/chain.txt, town sends a flood warning to farm. Both are on version 3, but the only way
+between them is through mill, which is still on version 1.
 
     field zone     essential   versions 1+
     field area     essential   versions 3+
@@ -32,7 +24,12 @@ or an unreadable file, and 3 if output was lost. A closed pipe, as with `| head`
 
     at 10 send flood from town area="riverbank" map=0x00ff battery="80"
 
-gives
+Build the program, and ask it for a report and a plan for version 3.
+
+    stet build
+    tmp/main examples/chain.txt --plan 3
+
+It prints this.
 
     Notice flood, sent by town at tick 10
       area="riverbank" (essential)
@@ -54,31 +51,25 @@ gives
 
     Settled at tick 16. Packets: 15 sent, 1 lost.
 
-`got it at` has a tick for each copy that brought something new. `intact` means byte for byte as the
-author wrote it, and so does `unread`, where the relay can't understand the field. `as` gives a
-translation, with `(unread)` if the relay can't understand that either. `-` marks a one-hop field that
-wasn't meant to come this far.
+    Plan for version 3: upgrade mill
+      Wants met: 2 of 4 now, 4 with the plan
 
-Beside `intact`, a cell lists each translation of its field that contradicts the author, as in
-`intact, as area="marsh"`. That's a translation to a field that the author wrote in this notice, with
-other bytes. It may be the same field, after a round trip, or another one. They're listed once each, in
-the order that they came, whether before or after the original. Other translations stay unlisted
-beside `intact`, and `--trace` shows them.
+The table shows that the warning reached farm, and that the map came intact, though mill couldn't read
+it. But mill had to be sent a coarse zone in place of the area, and it dropped the battery level. The
+plan says that upgrading mill would bring farm all that it wants. There's a larger scenario to try in
+examples/valley.txt. Before you write a much larger one, read "What can be slow" below.
 
-The report can mislead in four ways.
-- A row can say `intact` throughout though no one copy had all the fields, which only `--trace` shows.
-- The author has no row, so it can act on a value that contradicts its own notice with no sign outside
-  `--trace`.
-- A contradiction can look just like the author's value, since text with an invisible character, such
-  as a zero-width space, is printed as text.
-- Blame is as of the end of the run, so after a rollback a relay may be said to hold back a notice that
-  it passed on long before, in place of the relay that was in the way then.
+With no file, the command reads standard input. It has four options.
+- `--seed N` picks the losses and delays.
+- `--until TICK` stops the run after that tick.
+- `--trace` first prints every packet and decision.
+- `--plan V` ends by saying which relays to upgrade to version V.
 
-Under each `Without`, the first reasons say why the nearest relays that have the thing didn't pass it
-on. Their copies may be of no use, so the report also looks further back. **If a route within the hop
-limit has just one obstacle, that's among the reasons too,** unless a copy that would do is already
-past it. An obstacle is an old relay, a cut link, or under `--until` a wait, which is named by the
-first link that's yet to be crossed. Routes that visit a relay twice may not count.
+It exits with 0 after any report or plan, 1 for a mistake in the scenario, 2 for a wrong option or an
+unreadable file, and 3 if output was lost. A closed pipe, as with `| head`, ends it quietly with 141.
+
+## Writing a scenario
+A scenario is made of these lines.
 
 | Line | Meaning |
 |-|-|
@@ -94,12 +85,130 @@ A value is `"text"`, with no escapes, or hex such as `0x00ff`. A name has ASCII 
 `-` and `.`, and is defined above its uses. `#` begins a comment. A `translate` line is refused if its
 two fields are of different kinds, or if it leads from a field that isn't `renewed` to one that is.
 
+A field's KIND decides what becomes of it at an old relay.
+
 | KIND | If a relay doesn't understand the field |
 |-|-|
 | `essential` | It's sent a translation in the field's place, or else the notice goes around it |
 | `pass-along` | It preserves the field. It's also sent a translation, if there is one |
 | `one-hop` | It drops the field. So does a relay that understands it, unless the field is `renewed` |
 
+## Reading the report
+Each notice has a table, with a row for each recipient. `got it at` has a tick for each copy that
+brought something new. `intact` means that the field came byte for byte as the author wrote it, and so
+does `unread`, where the relay can't understand the field. `as` gives a translation, with `(unread)` if
+the relay can't understand that either. `missing` means that the field didn't come in any form, and `-`
+marks a one-hop field that wasn't meant to come this far.
+
+Beside `intact`, a cell lists each translation of its field that contradicts the author, as in
+`intact, as area="marsh"`. That's a translation to a field that the author wrote in this notice, with
+other bytes. It may be the same field, after a round trip, or another one. They're listed once each, in
+the order that they came, whether before or after the original. Other translations stay unlisted
+beside `intact`, and `--trace` shows them.
+
+Under each `Without`, the first reasons say why the nearest relays that have the thing didn't pass it
+on. Their copies may be of no use, so the report also looks further back. **If a route within the hop
+limit has just one obstacle, that's among the reasons too,** unless a copy that would do is already
+past it. An obstacle is an old relay, a cut link, or under `--until` a wait, which is named by the
+first link that's yet to be crossed. Routes that visit a relay twice may not count.
+
+The report can mislead in four ways.
+- A row can say `intact` throughout though no one copy had all the fields, which only `--trace` shows.
+- The author has no row, so it can act on a value that contradicts its own notice with no sign outside
+  `--trace`.
+- A contradiction can look just like the author's value, since text with an invisible character, such
+  as a zero-width space, is printed as text.
+- Blame is as of the end of the run, so after a rollback a relay may be said to hold back a notice that
+  it passed on long before, in place of the relay that was in the way then.
+
+## Reading the plan
+The report blames every relay in the way, even one that only hinders itself. `--plan V` says which
+relays to put on version V, for the sake of those already on V or above.
+
+A plan takes the versions and cut links as the run leaves them, also under `--until`. Each notice sent
+by then is judged as if it were sent afresh, with nothing remembered, until all settled. That goes for
+`now` too, so it can differ from the report. Losses, delays and the seed never change the plan. To try
+one out, change the `relay` lines. After an `upgrade` step, a neighbor may still go by an old hello.
+A notice keeps its hop limit, which changes nobody's wants, so a relay that's too far away is `Still
+without`.
+
+The *candidates* are the relays below V. Each other recipient *wants* each notice, and `intact` for
+each of its fields that the relay understands and that's meant to come that far. A plan never does
+*harm*. That is, it never leaves an author unable to understand its notice, and compared with no
+upgrades, it never has a recipient of any version
+- lose a notice,
+- lose `intact` for a field that it still understands,
+- stop being able to read a field in any form, or
+- get a contradicting NAME=VALUE that it didn't get before.
+
+`Wants met` counts the wants that are met now, and with the plan. Three more kinds of line may follow.
+- `Harmful to add` names each candidate that would do harm if it alone were added to the plan.
+- `Still without` names all that wouldn't get a notice, and then those that would, but not a field that
+  they want.
+- `Left out` names a notice that isn't judged, because its author no longer understands it.
+
+**The plan is only sure to be the best with up to 12 candidates.** It then meets the most wants, with
+the fewest upgrades, and a tie goes to the earliest `relay` lines. With more, it says `(may not be the
+best)`. Adding any one upgrade would then do harm or meet no more wants, dropping one would do harm or
+meet fewer, and it meets as many as upgrading all, if that's harmless. If it isn't, the plan may miss
+upgrades that only help together. So one more old relay, however unrelated, can turn a useful plan into
+`no upgrades` by being the 13th candidate.
+
+A harmless plan can still surprise in two ways, and its lines warn of neither.
+- Carrying it out with `upgrade` steps can have a relay act on a wrong value, since a translation that
+  was made for a relay's old version may then be translated back.
+- It can change the translated value that an old relay acts on, since that's only harm if it
+  contradicts a field that the author wrote.
+
+## A hop limit
+With `hops N`, no copy of a notice crosses more than N links. N goes from 1 to 4,294,967,295, and comes
+before the fields, one of which may still be named `hops`. In examples/hop_limit.txt, barn is one link
+too far from town.
+
+    field text essential versions 1+
+
+    relay town version 1
+    relay mill version 1
+    relay farm version 1
+    relay barn version 1
+    link town mill
+    link mill farm
+    link farm barn
+
+    at 10 send flood from town hops 2 text="Leave now"
+
+The command `tmp/main examples/hop_limit.txt` prints this.
+
+    Notice flood, sent by town at tick 10, hop limit 2
+      text="Leave now" (essential)
+
+      relay  version  got it at  text
+      mill   1        11         intact
+      farm   1        12         intact
+      barn   1        never
+
+      Without the notice: barn
+        it reached its hop limit at farm
+
+    Settled at tick 13. Packets: 16 sent, 0 lost.
+
+Each copy counts the links that it has crossed since the author wrote the notice. A repeated offer adds
+nothing, and no translation, dropped or renewed field, upgrade or mend restarts the count. A copy that
+has crossed N links is acted on as usual, but is offered to nobody.
+
+The reason names the relay where a copy stopped. It's the only one given for that copy, even if the
+next link is cut or an old relay would have hindered it, and it puts nobody in `Relays in the way`.
+Whatever alone blocks a route that's short enough is named after it. In `--trace`, each offer of the
+notice ends like `(hop 1 of 2)`, which counts the link being crossed.
+
+The first copy to come may have taken a long route. If one with more hops left follows, the relay acts
+on that too and forwards it, and `got it at` has both ticks. So losses and delays don't decide who's
+left out.
+
+## What can be slow
+A scenario is mostly slow because a notice has many different copies, or because many plans are tried.
+
+### Many generations
 **Copies aren't merged, so each version that needs a translation of its own can double them.** That
 happens in two kinds of scenario.
 - Each generation adds a pass-along field, with a translation to the one before. No field has to be
@@ -120,44 +229,14 @@ On a larger network it hurts sooner, at about 7. A grid of 200 relays, 12 of the
 takes 1 s with 6 generations, 5 s with 8 and 30 s with 10. Generations that only add fields are quick
 if those are essential or one-hop, or have no translations: the hub of 13 then takes under 700 packets.
 
+### Stopping early
 To look past an obstacle, the report follows the copies that would have been sent. So `--until` doesn't
 always make a slow scenario quick: with 12 versions that each lack a different essential field, and
 every pair linked, the report takes about 7 s.
 
-The rules that a relay follows are in src/relay.stet and src/forwarding.stet. NOTES.md has the
-choices that the spec left open.
-
-## A hop limit
-    at 10 send flood from town hops 2 text="Leave now"
-
-No copy of this notice crosses more than 2 links. N goes from 1 to 4,294,967,295, and comes before the
-fields, one of which may still be named `hops`.
-
-Each copy counts the links that it has crossed since the author wrote the notice. A repeated offer adds
-nothing, and no translation, dropped or renewed field, upgrade or mend restarts the count. A copy that
-has crossed N links is acted on as usual, but is offered to nobody. On a chain from town through mill
-and farm to barn, that gives
-
-    Notice flood, sent by town at tick 10, hop limit 2
-      text="Leave now" (essential)
-
-      relay  version  got it at  text
-      mill   1        11         intact
-      farm   1        12         intact
-      barn   1        never
-
-      Without the notice: barn
-        it reached its hop limit at farm
-
-The reason names the relay where a copy stopped. It's the only one given for that copy, even if the
-next link is cut or an old relay would have hindered it, and it puts nobody in `Relays in the way`.
-Whatever alone blocks a route that's short enough is named after it. In `--trace`, each offer of the
-notice ends like `(hop 1 of 2)`, which counts the link being crossed.
-
-The first copy to come may have taken a long route. If one with more hops left follows, the relay acts
-on that too and forwards it, and `got it at` has both ticks. So losses and delays don't decide who's
-left out, but under a limit they cost more packets and much more time, even if it's never reached. This
-is the grid of 200 relays with 6 generations, from above.
+### A hop limit on lossy links
+Under a limit, losses and delays cost more packets and much more time, even if the limit is never
+reached. These figures are for the grid of 200 relays with 6 generations, from above.
 
 | Links | No limit | `hops 255` |
 |-|-|-|
@@ -169,50 +248,7 @@ ceiling, since it grows with the generations: with 2 it's twice the packets and 
 it's 4.8 times the packets and 10 times the run. The hub of 12 sends no more packets under a limit, and
 takes under twice as long.
 
-## Which relays to upgrade
-The report blames every relay in the way, even one that only hinders itself. `--plan V` says which
-relays to put on version V, for the sake of those already on V or above.
-
-    Plan for version 3: upgrade mill, weir
-      Wants met: 3 of 9 now, 7 with the plan
-      Harmful to add: ridge
-      Still without fire: school
-      Still without battery of fire: farm
-      Left out flood: its author no longer understands it
-
-It takes the versions and cut links as the run leaves them, also under `--until`. Each notice sent by
-then is judged as if it were sent afresh, with nothing remembered, until all settled. That goes for
-`now` too, so it can differ from the report. Losses, delays and the seed never change the plan. To try
-one out, change the `relay` lines. After an `upgrade` step, a neighbor may still go by an old hello.
-A notice keeps its hop limit, which changes nobody's wants, so a relay that's too far away is `Still
-without`.
-
-The *candidates* are the relays below V. Each other recipient *wants* each notice, and `intact` for
-each of its fields that the relay understands and that's meant to come that far. A plan never does
-*harm*. That is, it never leaves an author unable to understand its notice, and compared with no
-upgrades, it never has a recipient of any version
-- lose a notice,
-- lose `intact` for a field that it still understands,
-- stop being able to read a field in any form, or
-- get a contradicting NAME=VALUE that it didn't get before.
-
-`Harmful to add` names each candidate that would do harm if it alone were added to the plan. `Still
-without` names all that wouldn't get a notice, and then those that would, but not a field that they
-want.
-
-**The plan is only sure to be the best with up to 12 candidates.** It then meets the most wants, with
-the fewest upgrades, and a tie goes to the earliest `relay` lines. With more, it says `(may not be the
-best)`. Adding any one upgrade would then do harm or meet no more wants, dropping one would do harm or
-meet fewer, and it meets as many as upgrading all, if that's harmless. If it isn't, the plan may miss
-upgrades that only help together. So one more old relay, however unrelated, can turn a useful plan into
-`no upgrades` by being the 13th candidate.
-
-A harmless plan can still surprise in two ways, and its lines warn of neither.
-- Carrying it out with `upgrade` steps can have a relay act on a wrong value, since a translation that
-  was made for a relay's old version may then be translated back.
-- It can change the translated value that an old relay acts on, since that's only harm if it
-  contradicts a field that the author wrote.
-
+### Plans
 A plan for 200 relays with 5 notices takes a second or two, with up to 10 links for each relay. It
 takes longest with just 12 candidates, and is slower where the run itself is. With six generations and
 three chains of translations, a run of 4 s took 6 s more to plan. With every pair of relays linked, a
@@ -223,37 +259,50 @@ never reaches it: 2 s with `hops 60`, and 6 s with `hops 45`. With every pair of
 a limit, a plan can take 15 to 18 s.
 
 ## What's proved
-These hold for one relay, whatever events reach it and in whatever order. One copy is *as good* as
-another if it has all of its fields, no more essential ones, and at least as many hops left.
-- Each copy that it forwards has every pass-along field of the copy that it took in, byte for byte.
-- It never delivers a copy with an essential field that it can't understand, or forwards anything from
-  one. A translation that it writes may be to a field that it has retired. It never offers an essential
-  field to a neighbor that can't understand it, going by what it has learned of that neighbor.
-- Forwarding never changes a copy's hop limit, or gives it one. Under a limit, each offer counts just
-  one link more than the copy that was taken in, and never more than the limit.
-- It delivers each copy that it can understand, unless it already holds one that's as good. So a
-  stripped copy never shuts out a fuller one, and one that came the long way never shuts out one with
-  more hops left. The copy that it holds can cross any link that the ignored one could, and is still as
-  good on the other side.
-- It offers each copy that it delivers, less the one-hop fields that end there, to each neighbor that it
-  knows can understand it, as it is or translated. The exceptions are a copy at its hop limit, and a
-  neighbor that has confirmed one as good.
-- If it still understands the copy, it makes those offers again at each timeout, when a link comes up,
-  when it's upgraded, and when it hears that the neighbor has been.
-- It only confirms a copy, by a receipt or in an offer, if it holds one that's as good, and it always
-  will hold one. It sends a receipt for each offer that it can understand. It only takes a neighbor to
-  have a copy on that neighbor's word.
+SPEC.md has three rules. Each is proved for one relay, whatever events reach it and in whatever order.
+That they hold across a whole network is only tested.
+1. **An unfamiliar field marked for passing along survives byte for byte.** Each copy that a relay
+   forwards has every pass-along field of the copy that it took in, with the same bytes.
+2. **A relay never acts on a notice with an essential field that it can't understand.** It never
+   delivers such a copy, or forwards anything from one.
+3. **Receiving a stripped copy first never prevents a fuller copy from being forwarded.** A relay
+   delivers each copy that it can understand, unless it already holds one that's as good. It offers
+   each copy that it delivers, less the one-hop fields that end there, to each neighbor that it knows
+   can understand it, as it is or translated. The exceptions are a copy at its hop limit, and a
+   neighbor that has confirmed one as good.
+
+One copy is *as good* as another if it has all of its fields, no more essential ones, and at least as
+many hops left.
+
+### More about one relay
+These are proved of what a relay sends.
+- It never offers an essential field to a neighbor that can't understand it, going by what it has
+  learned of that neighbor.
+- An essential field is forwarded as it is, or translated for a neighbor that can't understand it.
+  Every field that's sent was held, or follows from a held one by the relay's rules. A translation that
+  it writes may be to a field that it has retired.
 - Whenever a chain of its rules, of any length, turns a field that a neighbor doesn't understand into
   one that it does, what it offers has such a translation. That goes for any value, and for any field
   that hasn't had its hop.
-- An essential field is forwarded as it is, or translated for a neighbor that can't understand it.
-  Every field that's sent was held, or follows from a held one by the relay's rules.
 - A one-hop field only leaves its author or a relay that renews it. Once a translation has been sent,
   it counts as the field that it has become.
+- Forwarding never changes a copy's hop limit, or gives it one. Under a limit, each offer counts just
+  one link more than the copy that was taken in, and never more than the limit.
+- A copy that came the long way never shuts out one with more hops left. Whenever it ignores a copy as
+  redundant, the one that it holds can cross any link that the ignored one could, and is still as good
+  on the other side.
+
+These are proved of how a relay makes up for losses and changes.
+- If it still understands a copy, it makes its offers again at each timeout, when a link comes up, when
+  it's upgraded, and when it hears that the neighbor has been.
+- It only confirms a copy, by a receipt or in an offer, if it holds one that's as good, and it always
+  will hold one. It sends a receipt for each offer that it can understand. It only takes a neighbor to
+  have a copy on that neighbor's word.
 - Its hellos say just what it understands, and it repeats its newest at each timeout until that one
   has a receipt. It answers every hello, and goes by each neighbor's newest.
 
-It's also proved that:
+### Versions and the report
+These are proved too.
 - A version understands just the fields that list it, renews just those of them that are `renewed`,
   and has just the rules that list it.
 - No rule in a scenario joins fields of different kinds. If a one-hop field isn't `renewed`, no version
@@ -266,6 +315,7 @@ It's also proved that:
   each one of that field that contradicts the author. None is picked that wasn't in those copies.
   Recording the copies and printing the table are only tested.
 
+### Plans
 **That a whole plan is harmless, or the best, is only tested.** These parts of it are proved, each by
 itself. Working out who would get which copies, checking every recipient for harm, adding up the wants
 and joining the parts together are not.
@@ -284,25 +334,46 @@ ends or never crashes, or that the network gives a relay its packets, its timeou
 abilities.
 
 ## What's only tested
-- That the shortest chain of rules wins, and then the earlier rule.
-- That a relay stops offering a copy once it's confirmed, and asks for a timeout until then.
-- That the whole network settles with what a plain model says, whatever is lost, and that every offer
-  is the model's through upgrades, rollbacks and cuts. The generated networks have up to 7 relays and
-  3 notices from any author, with values of up to 400 bytes, and any version may lack any field or
-  rule. Some of the notices have hop limits. One more test runs 2,500 relays.
-- That a copy's count is the number of links that it has really crossed, from the author on, and that
-  no relay gets a notice from further away than its limit.
-- The report, on those networks: its tables, that it accounts for all that was missed, that it finds
-  the hops to blame on every route, where it gives the hop limit as a reason, and that a relay which
-  drops a field is only blamed if it doesn't understand it.
-- That a route's only obstacle is named. A plain model tries every route from the author on those
-  networks, and checks that each reason from further back really is alone on some route.
-- That each recipient's printed row, on those networks, shows every value that it got that contradicts
-  the author, and no value that it didn't get.
-- That a whole plan does no harm and tells the truth. On generated networks of up to 7 relays, it's
+Tests check the following, and no proof does.
+- The whole network settles with what a plain model says, whatever is lost, and every offer is the
+  model's through upgrades, rollbacks and cuts. SPEC.md's three rules hold all the way from the author.
+  The generated networks have up to 7 relays and 3 notices from any author, with values of up to 400
+  bytes, and any version may lack any field or rule. Some of the notices have hop limits. One more test
+  runs 2,500 relays.
+- The shortest chain of rules wins, and then the earlier rule.
+- A relay stops offering a copy once it's confirmed, and asks for a timeout until then.
+- A copy's count is the number of links that it has really crossed, from the author on, and no relay
+  gets a notice from further away than its limit.
+- On those networks, the report's tables are right, and it accounts for all that was missed. It finds
+  the hops to blame on every route, gives the hop limit as a reason where it should, and only blames a
+  relay for dropping a field if the relay doesn't understand it.
+- A route's only obstacle is named. A plain model tries every route from the author on those networks,
+  and checks that each reason from further back really is alone on some route.
+- Each recipient's printed row, on those networks, shows every value that it got that contradicts the
+  author, and no value that it didn't get.
+- A whole plan does no harm and tells the truth. On generated networks of up to 7 relays, it's
   compared with real, lossy runs with and without its upgrades, and with a plain model that tries
   every plan. That covers where a notice would go afresh, who wants what, and the printed lines. More
-  than 12 candidates are tried with a made-up judge, and on two networks, one of 200 relays.
-- The counts of packets in the two tables above, for up to 12 generations, and that a limit, the order
-  of the `relay` lines or a search for obstacles doesn't make the large examples slow.
-- Reading scenarios, the links' losses and delays, `--until`, `--trace` and the exit codes.
+  than 12 candidates are tried with a made-up judge, and on some networks of up to 2,500 relays.
+- The two examples above print what's shown, and the two tables of packets have the counts of real runs,
+  for up to 12 generations. A limit, the order of the `relay` lines or a search for obstacles doesn't
+  make the large examples slow.
+- Scenarios are read as described, and the links' losses and delays, `--until`, `--trace` and the exit
+  codes work as described.
+
+## Changing the program
+`stet prove --thorough` checks the proofs, and `stet test --thorough --scripts` runs the tests and the
+scripts in test/. NOTES.md has the rules that must always hold, and the choices that the spec left open.
+The code is in src/, and each file begins by saying what it's for.
+
+| Job | Modules, from the top down |
+|-|-|
+| Reading a scenario | scenario, lines, standard |
+| The rules that a relay follows | relay, forwarding, translation, notices |
+| Running the network | network, trace |
+| How the run ended | coverage, mesh |
+| The report and its reasons | report, gaps, lookback, routes, sketches, obstacles |
+| The plan | plan, search, rollout, trial, holding, flood, catalog, covers |
+
+The plain models are in model.tests, gaps.tests, route_model.tests, report.tests and plan_model.tests.
+They're kept apart from the code that they check, so that one slip can't change both.
